@@ -1,3 +1,11 @@
 // Catches sections that should act as one step, but that another thread got in the middle of.
 
 pub module
+
+import ./checker/conflict
+
+pub type Thread = conflict.Thread
+pub type Kind = conflict.Kind
+pub type Access<Note: Plain> = conflict.Access<Note>
+pub type Edge<Note: Plain> = conflict.Edge<Note>
+pub type Violation<Note: Plain> = conflict.Violation<Note>
