@@ -2,8 +2,12 @@
 
 pub module
 
+import ./checker/checker
 import ./checker/conflict
+import ./checker/graph
 
+pub type Checker<Note: Plain> = checker.Checker<Note>
+pub type ThreadCount = graph.ThreadCount
 pub type Thread = conflict.Thread
 pub type Kind = conflict.Kind
 pub type Access<Note: Plain> = conflict.Access<Note>

@@ -1,0 +1,108 @@
+// Watches a run's accesses as they happen, and reports each one that closes a cycle of conflicts.
+
+import ./conflict { Access, Edge, Kind, Thread, Violation }
+import ./graph { Graph, ThreadCount }
+import ./history { History, Rivals }
+
+type Watched {
+  depth: Size = 0,       // How many of the thread's sections have begun and not ended.
+  section: Int? = none,  // The first access in the outermost of those, once there is one.
+}
+
+// `Note` is any plain value that you want to keep with each access, such as a program counter.
+pub type Checker<Note: Plain> {
+  threads: List<Watched>,
+  graph: Graph<Note>,
+  history: History<Note>,
+  pub readonly access_count: Int = 0,
+}
+
+// Returns a checker for threads that are numbered from 0 up to `threads - 1`.
+pub fn Checker.new(threads: ThreadCount) -> Checker<Note> {
+  Checker {
+    threads: List.filled(threads, Watched {}),
+    graph: Graph.new(threads),
+    history: History.new(),
+  }
+}
+
+pub fn Checker.thread_count(self) -> Size { @threads.size }
+
+pub fn Checker.is_in_section(self, thread: Thread) -> Bool {
+  require thread < @thread_count()
+
+  @threads[thread].depth > 0
+}
+
+// Begins a section that should act as one step. Inside another, it's just part of that one.
+pub fn Checker.begin(edit self, thread: Thread) {
+  require thread < @thread_count()
+
+  @threads[thread].depth += 1
+}
+
+pub fn Checker.end(edit self, thread: Thread) {
+  require thread < @thread_count(), @is_in_section(thread)
+
+  edit watched = @threads[thread]
+  watched.depth -= 1
+  if watched.depth == 0 and watched.section.take() is not none { @graph.discard_node(thread) }
+}
+
+// Records a read, and returns the cycle that it closes, if any.
+pub fn Checker.read(edit self, thread: Thread, address: u64, note: Note) -> Violation<Note>? {
+  require thread < @thread_count()
+
+  @record(thread, :read, address, note)
+}
+
+// Records a write, and returns the cycle that it closes, if any.
+pub fn Checker.write(edit self, thread: Thread, address: u64, note: Note) -> Violation<Note>? {
+  require thread < @thread_count()
+
+  @record(thread, :write, address, note)
+}
+
+fn Checker.record(
+  edit self,
+  thread: Thread,
+  kind: Kind,
+  address: u64,
+  note: Note,
+) -> Violation<Note>? {
+  @access_count += 1
+  number = @access_count
+  edit watched = @threads[thread]
+  if watched.depth > 0 and watched.section is none {
+    watched.section = number
+    @graph.add_node(thread, number)
+  }
+
+  access = Access { number, section: watched.section else number, address, thread, kind, note }
+  rivals = @history.add(access)
+  violation = @find_cycle(access, rivals)
+
+  // The section is cut in two here. That lets the graph take this access's edges without getting a
+  // cycle, so no conflict is lost, and a later report is always about a new break.
+  if violation is not none {
+    @graph.discard_node(thread)
+    @graph.add_node(thread, number)
+  }
+
+  for earlier in @history.list(rivals) {
+    if earlier.thread != thread { @graph.add_edge(Edge { earlier, later: access }) }
+  }
+
+  violation
+}
+
+fn Checker.find_cycle(self, access: Access<Note>, rivals: Rivals) -> Violation<Note>? {
+  for earlier in @history.list(rivals) {
+    if @graph.reaches(access.thread, earlier) {
+      edges = @graph.cycle_closed_by(Edge { earlier, later: access })
+      return Violation.of(edges) else panic("the graph's links always lead back to their node")
+    }
+  }
+
+  none
+}
