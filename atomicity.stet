@@ -7,6 +7,7 @@ import ./checker/conflict
 import ./checker/graph
 
 pub type Checker<Note: Plain> = checker.Checker<Note>
+pub type Footprint = checker.Footprint
 pub type ThreadCount = graph.ThreadCount
 pub type Thread = conflict.Thread
 pub type Kind = conflict.Kind

@@ -4,16 +4,23 @@ import ./conflict { Access, Edge, Kind, Thread, Violation }
 import ./graph { Graph, ThreadCount }
 import ./history { History, Rivals }
 
+// The fewest accesses between compactions. This many still fit in a core's cache.
+const batch_size = 2048
+
 type Watched {
   depth: Size = 0,       // How many of the thread's sections have begun and not ended.
   section: Int? = none,  // The first access in the outermost of those, once there is one.
 }
+
+// What a checker is holding on to.
+pub data Footprint { nodes: Size, edges: Size, accesses: Size }
 
 // `Note` is any plain value that you want to keep with each access, such as a program counter.
 pub type Checker<Note: Plain> {
   threads: List<Watched>,
   graph: Graph<Note>,
   history: History<Note>,
+  next_compaction: Size = batch_size,  // The size of the history at which it's compacted.
   pub readonly access_count: Int = 0,
 }
 
@@ -63,6 +70,20 @@ pub fn Checker.write(edit self, thread: Thread, address: u64, note: Note) -> Vio
   @record(thread, :write, address, note)
 }
 
+pub fn Checker.footprint(self) -> Footprint {
+  Footprint { nodes: @graph.node_count, edges: @graph.edge_count, accesses: @history.size() }
+}
+
+// Forgets the accesses that can no longer be part of a cycle. The checker does this by itself from
+// time to time, and it makes no difference to any report.
+pub fn Checker.compact(edit self) {
+  @history.compact(@graph.horizons())
+
+  // Waiting for as many accesses as there are things to look at keeps the cost of each constant.
+  work = @history.size() + @graph.edge_count + @threads.size
+  @next_compaction = @history.size() + max(work, batch_size)
+}
+
 fn Checker.record(
   edit self,
   thread: Thread,
@@ -70,6 +91,8 @@ fn Checker.record(
   address: u64,
   note: Note,
 ) -> Violation<Note>? {
+  if @history.size() >= @next_compaction { @compact() }
+
   @access_count += 1
   number = @access_count
   edit watched = @threads[thread]

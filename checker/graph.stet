@@ -113,6 +113,18 @@ pub fn Graph.cycle_closed_by(self, closing: Edge<Note>) -> List<Edge<Note>> {
   edges
 }
 
+// Returns, for each thread, the number from which its accesses are in a node or can be reached from
+// one. An earlier access is in a finished section, and only finished ones lead to it. None of those
+// can get a new edge, so it will never be part of a cycle.
+pub fn Graph.horizons(self) -> List<Int> {
+  var horizons = @nodes.map(node => node.start)
+  for node in @nodes {
+    for target, link in node.links { horizons[target] = min(horizons[target], link.start) }
+  }
+
+  horizons
+}
+
 // Links a node to the section where a new edge ends, and to all that this section reaches.
 fn Graph.extend(edit self, thread: Thread, edge: Edge<Note>) {
   target = edge.later.thread

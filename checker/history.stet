@@ -41,6 +41,28 @@ pub fn History.list(self, rivals: Rivals) -> Walk<Note> {
   Walk { entries: @entries, position: rivals.first }
 }
 
+// Keeps only the accesses that could still be rivals, and that aren't before their thread's
+// horizon.
+pub fn History.compact(edit self, horizons: [Int]) {
+  var kept = List<Access<Note>>()
+
+  // A thread's last read of an address stands for its earlier ones, which all lead to it.
+  var last_read = List<u64?>.filled(horizons.size, none)
+  for address, latest in @latest {
+    for access in @list(Rivals { first: latest.access }) {
+      if access.number < horizons[access.thread] { continue }
+      if access.kind is :read and replace(edit last_read[access.thread], address) == address {
+        continue
+      }
+
+      kept.push(access)
+    }
+  }
+
+  self = History.new()
+  for access in reverse kept { _ = @add(access) }
+}
+
 // Goes back through the accesses of one address, as far as a write.
 pub type Walk<Note: Plain> { entries: [Entry<Note>], position: Position }
 

@@ -125,6 +125,19 @@ test "the random runs include plenty that pass and plenty that don't" {
   expect flagged.count(count => count == 0) > 300 and flagged.count(count => count > 1) > 300
 }
 
+test "compacting after every event changes no report" {
+  set_time_limit(120s)
+  for seed in 0..1000 {
+    var forgetful = Checker<Int>.new(130), thorough = Checker<Int>.new(130)
+    for position, event in random_run(seed, 150) {
+      expect feed(edit forgetful, position, event) == feed(edit thorough, position, event)
+      forgetful.compact()
+    }
+
+    expect thorough.footprint().accesses == thorough.access_count
+  }
+}
+
 test "every run of four accesses by two threads is judged correctly" {
   set_time_limit(120s)
 
