@@ -1,0 +1,109 @@
+// Feeds the built checker long runs, checks its answers and what it holds, and prints its speed.
+
+import atomicity { Checker, Thread }
+import random
+
+const accesses = 10_000_000
+
+// Sections read a setting that all threads share, and then update records of one word each.
+data Load {
+  title: Text,
+  threads: Int,
+  records: Int,
+  updates: Int = 2,             // In each section.
+  is_locked: Bool = true,       // Whether a record is held from its read until its write.
+  has_straggler: Bool = false,  // Whether one more section stays open, and leads to all the rest.
+}
+
+data Worker { done: Int = 0, record: Int? = none }
+data Outcome { reports: Int = 0, most_edges: Int = 0, most_accesses: Int = 0 }
+data Unexpected { load: Text, outcome: Outcome }
+
+const setting: u64 = 0
+
+fn address_of(record: Int) -> u64 { u64(8 + 8 * record) }
+
+fn play(load: Load) -> Outcome {
+  var checker = Checker<u32>.new(load.threads + 1), rng = random.new(1), outcome = Outcome {}
+  var workers = List.filled(load.threads, Worker {}), is_held = List.filled(load.records, false)
+
+  straggler = Thread(load.threads)
+  if load.has_straggler {
+    checker.begin(straggler)
+    _ = checker.write(straggler, setting, 0)
+  }
+
+  while checker.access_count < accesses {
+    thread = Thread(rng.below(load.threads))
+    edit worker = workers[thread]
+    found = if not checker.is_in_section(thread) {
+      checker.begin(thread)
+      checker.read(thread, setting, 1)
+    } else if worker.record.take() is some(record) {
+      is_held[record] = false
+      worker.done += 1
+      checker.write(thread, address_of(record), 2)
+    } else {
+      record = rng.below(load.records)
+      if load.is_locked and replace(edit is_held[record], true) { continue }
+      worker.record = record
+      checker.read(thread, address_of(record), 3)
+    }
+
+    if worker.done == load.updates {
+      worker.done = 0
+      checker.end(thread)
+    }
+
+    held = checker.footprint()
+    outcome.reports += Int(found is not none)
+    outcome.most_edges = max(outcome.most_edges, held.edges)
+    outcome.most_accesses = max(outcome.most_accesses, held.accesses)
+  }
+
+  if load.has_straggler and checker.write(straggler, setting, 4) is not none {
+    outcome.reports += 1
+  }
+
+  outcome
+}
+
+fn expect_outcome(load: Load, is_right: fn(Outcome) -> Bool) {
+  start = Clock.monotonic()
+  outcome = play(load)
+  each_ns = (Clock.monotonic() - start).micros() * 1000 / accesses
+  Console.print("{load.title}: {each_ns} ns an access, {outcome}")
+  if not is_right(outcome) { fail Unexpected { load: load.title, outcome } }
+}
+
+fn main() {
+  // A section with a single locked update can't be broken.
+  for (threads, records) in [(8, 1000), (8, 10_000_000), (1000, 100_000)] {
+    load = Load { title: "{threads} threads, {records} records", threads, records, updates: 1 }
+    expect_outcome(load, it => it.reports == 0 and it.most_accesses < 10_000)
+  }
+
+  // Only the straggler's last write is flagged. It leads to the last write of every record.
+  straggling = Load {
+    title: "a straggler",
+    threads: 8,
+    records: 100_000,
+    updates: 1,
+    has_straggler: true,
+  }
+
+  expect_outcome(straggling, it => it.reports == 1 and it.most_accesses < 3 * straggling.records)
+
+  // Long sections without locks tangle the graph, and are broken all the time.
+  for threads in [8, 64] {
+    load = Load {
+      title: "{threads} racing threads",
+      threads,
+      records: 10_000,
+      updates: 100,
+      is_locked: false,
+    }
+
+    expect_outcome(load, it => it.reports > 0 and it.most_edges < threads * threads)
+  }
+}
