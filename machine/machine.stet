@@ -1,0 +1,143 @@
+// Runs a program's threads one step at a time, with a checker watching.
+//
+// A step is something that another thread could notice. All that a thread does between two steps is
+// private, so it's run right after the first of them.
+
+import ../checker/checker { Checker }
+import ../checker/conflict { Thread, Violation }
+import ./code { Code, Operation, Operator }
+
+// The machine's note on an access: the instruction that made it, and the value read or written.
+pub type Site { pub readonly position: Size, pub readonly value: Int }
+
+pub data Step { thread: Thread, site: Site, violation: Violation<Site>? }
+
+pub table Cause    | message: Str {
+  overflow         | "a result doesn't fit in 64 bits"
+  division_by_zero | "a number is divided by zero"
+  mutex_not_held   | "it unlocks a mutex that it doesn't hold"
+}
+
+// A thread that crashes stops for good and keeps its mutexes. The others go on.
+pub data Crash { thread: Thread, line: Int, cause: Cause }
+
+type Core { position: Size, locals: List<Int>, stack: List<Int> = [], has_crashed: Bool = false }
+
+pub type Machine {
+  code: read Code,
+  cores: List<Core>,
+  holders: List<Thread?>,  // Of each mutex.
+  checker: Checker<Site>,
+  pub readonly memory: List<Int>,
+  pub readonly crashes: List<Crash> = [],
+}
+
+pub fn Machine.new(code: Code) -> Machine {
+  var machine = Machine {
+    code,
+    cores: code.threads.map(it => Core {
+      position: it.position,
+      locals: List.filled(it.local_count, 0),
+    }),
+    holders: List<Thread?>.filled(code.mutexes.size, none),
+    checker: Checker.new(code.threads.size),
+    memory: code.variables.map(variable => variable.initial),
+  }
+
+  for thread in 0..code.threads.size { machine.run_to_step(Thread(thread)) }
+  machine
+}
+
+pub fn Machine.thread_count(self) -> Size { @cores.size }
+
+pub fn Machine.has_finished(self, thread: Thread) -> Bool { @next_operation(thread) is :halt }
+
+pub fn Machine.can_step(self, thread: Thread) -> Bool {
+  if thread >= @cores.size or @cores[thread].has_crashed or @has_finished(thread) { return false }
+  if @next_operation(thread) is :lock(mutex) { @holders[mutex] is none } else { true }
+}
+
+pub fn Machine.step(edit self, thread: Thread) -> Step {
+  require @can_step(thread)
+
+  operation = @next_operation(thread)
+  edit core = @cores[thread]
+  var site = Site { position: core.position, value: 0 }, violation: Violation<Site>? = none
+  core.position += 1
+  match operation {
+    :read(variable) => {
+      site.value = @memory[variable]
+      core.stack.push(site.value)
+      violation = @checker.read(thread, u64(variable), site)
+    }
+    :write(variable) => {
+      site.value = core.pop()
+      @memory[variable] = site.value
+      violation = @checker.write(thread, u64(variable), site)
+    }
+    :lock(mutex) => @holders[mutex] = thread
+    :unlock(mutex) => @holders[mutex] = none
+    else => panic("a thread only pauses before a step")
+  }
+
+  @run_to_step(thread)
+  Step { thread, site, violation }
+}
+
+fn Machine.next_operation(self, thread: Thread) -> Operation {
+  @code.instructions[@cores[thread].position].operation
+}
+
+fn Machine.run_to_step(edit self, thread: Thread) {
+  @run_private_code(thread) catch cause {
+    edit core = @cores[thread]
+    core.has_crashed = true
+    @crashes.push(Crash { thread, line: @code.instructions[core.position].line, cause })
+  }
+}
+
+fn Machine.run_private_code(edit self, thread: Thread) fails Cause {
+  edit core = @cores[thread]
+  loop {
+    match @code.instructions[core.position].operation {
+      :push(number) => core.stack.push(number)
+      :load(local) => core.stack.push(core.locals[local])
+      :store(local) => {
+        value = core.pop()
+        core.locals[local] = value
+      }
+      :apply(operator) => {
+        right = core.pop()
+        left = core.pop()
+        core.stack.push(calculate(left, operator, right))
+      }
+      :begin => @checker.begin(thread)
+      :end => @checker.end(thread)
+      :unlock(mutex) if @holders[mutex] != thread => fail :mutex_not_held
+      :read(_) | :write(_) | :lock(_) | :unlock(_) | :halt => return
+    }
+
+    core.position += 1
+  }
+}
+
+fn Core.pop(edit self) -> Int { @stack.pop() else panic("compiled code pushes each operand") }
+
+fn calculate(left: Int, operator: Operator, right: Int) -> Int fails Cause {
+  exact: Int? = match operator {
+    :equal => Int(left == right)
+    :not_equal => Int(left != right)
+    :at_most => Int(left <= right)
+    :at_least => Int(left >= right)
+    :less => Int(left < right)
+    :greater => Int(left > right)
+    :add => left.checked_add(right)
+    :subtract => left.checked_sub(right)
+    :multiply => left.checked_mul(right)
+    :divide | :remainder if right == 0 => fail :division_by_zero
+    :divide => left.checked_div(right)
+    :remainder => if right == -1 { 0 } else { left % right }
+  }
+
+  exact else fail :overflow
+}
