@@ -20,6 +20,9 @@ pub type Operation =
   | load(Size)   // Pushes a local.
   | store(Size)  // Pops into a local.
   | apply(Operator)
+  | jump(Size)
+  | jump_if_zero(Size)  // Pops the condition.
+  | repeat(Size)        // The only jump that goes back.
   | begin
   | end
   | read(Size)   // Pushes a shared variable.

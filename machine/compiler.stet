@@ -15,11 +15,22 @@ const digits = ascii_set("0123456789")
 const name_bytes = ascii_set_where(c => c is 'a'..='z' | 'A'..='Z' | '0'..='9' | '_')
 
 const keywords: List<Text> = [
-  "shared", "mutex", "thread", "atomic", "local", "lock", "unlock", "end",
+  "shared", "mutex", "thread", "atomic", "local", "lock", "unlock", "if", "else", "while", "and",
+  "or", "end",
 ]
 
 type Meaning = variable(Size) | mutex(Size) | local(Size)
-type Construct = threads(List<Text>, Size) | section
+
+type Construct =
+  | threads(List<Text>, Size)
+  | section
+  | then_branch(Size)  // These two hold the position of the jump that skips them.
+  | else_branch(Size)
+  | loop_body(Size, Size)  // Where the condition starts, and the jump that leaves the loop.
+
+// These are lower than any Operator's.
+const or_precedence = 1
+const and_precedence = 2
 
 // A construct whose `end` hasn't come yet, with what to restore when it does.
 type Block { construct: Construct, line: Int, name_count: Size, outer_section: Size? }
@@ -78,7 +89,7 @@ fn Compiler.declaration(edit self, word: Str, edit input: Scanner) {
       var names: List<Text> = [@thread_name(edit input)]
       while input.eat_token(",") { names.push(@thread_name(edit input)) }
       @local_count = 0
-      @open(:threads(names, @code.instructions.size))
+      @open(:threads(names, @here()))
     }
     else => fail @error("expected `shared`, `mutex` or `thread`")
   }
@@ -104,6 +115,20 @@ fn Compiler.statement(edit self, word: Str, edit input: Scanner) {
       @declare(name, :local(@local_count))
       @local_count += 1
     }
+    "if" => {
+      @expression(edit input)
+      @open(:then_branch(@reserve_jump()))
+    }
+    "else" => {
+      :then_branch(skip) = @pop_block().construct else fail @error("this `else` has no `if`")
+      @open(:else_branch(@reserve_jump()))
+      @fill_jump(skip, :jump_if_zero(@here()))
+    }
+    "while" => {
+      start = @here()
+      @expression(edit input)
+      @open(:loop_body(start, @reserve_jump()))
+    }
     "end" => @close()
     else => {
       if not is_name(word) { fail @error("expected a statement") }
@@ -123,7 +148,7 @@ fn Compiler.open(edit self, take construct: Construct) {
 }
 
 fn Compiler.close(edit self) {
-  block = @blocks.pop() else panic("a statement is always in a block")
+  block = @pop_block()
   match block.construct {
     :threads(names, position) => {
       @emit(:halt)
@@ -132,10 +157,22 @@ fn Compiler.close(edit self) {
       }
     }
     :section => @emit(:end)
+    :then_branch(skip) => @fill_jump(skip, :jump_if_zero(@here()))
+    :else_branch(skip) => @fill_jump(skip, :jump(@here()))
+    :loop_body(start, exit) => {
+      @emit(:repeat(start))
+      @fill_jump(exit, :jump_if_zero(@here()))
+    }
   }
 
   @section = block.outer_section
+}
+
+// Leaves the innermost block, whose locals go out of scope.
+fn Compiler.pop_block(edit self) -> Block {
+  block = @blocks.pop() else panic("a statement is always in a block")
   while @names.size > block.name_count { @names.swap_remove(@names.key_at(@names.size - 1)) }
+  block
 }
 
 // Compiles an operand, and then the operators that bind more tightly than `floor`.
@@ -157,10 +194,36 @@ fn Compiler.expression(edit self, edit input: Scanner, floor: Int = 0) {
     @emit(@operations_on(word).0)
   }
 
-  while eat_operator(edit input, floor) is some(operator) {
-    @expression(edit input, operator.precedence)
-    @emit(:apply(operator))
+  loop {
+    if eat_operator(edit input, floor) is some(operator) {
+      @expression(edit input, operator.precedence)
+      @emit(:apply(operator))
+    } else if floor < and_precedence and input.eat_keyword("and", name_bytes) {
+      @short_circuit(edit input, and_precedence, 0)
+    } else if floor < or_precedence and input.eat_keyword("or", name_bytes) {
+      @compare_with_zero(:equal)
+      @short_circuit(edit input, or_precedence, 1)
+    } else {
+      return
+    }
   }
+}
+
+// Compiles the right side of an `and` or an `or`. If there's a zero on the stack, that side isn't
+// run, and so makes no accesses, and the result is `answer`.
+fn Compiler.short_circuit(edit self, edit input: Scanner, precedence: Int, answer: Int) {
+  skip_right = @reserve_jump()
+  @expression(edit input, precedence)
+  @compare_with_zero(:not_equal)
+  skip_answer = @reserve_jump()
+  @fill_jump(skip_right, :jump_if_zero(@here()))
+  @emit(:push(answer))
+  @fill_jump(skip_answer, :jump(@here()))
+}
+
+fn Compiler.compare_with_zero(edit self, operator: Operator) {
+  @emit(:push(0))
+  @emit(:apply(operator))
 }
 
 fn eat_operator(edit input: Scanner, floor: Int) -> Operator? {
@@ -231,6 +294,18 @@ fn Compiler.symbol(self, symbol: Str, edit input: Scanner) {
 
 fn Compiler.emit(edit self, operation: Operation) {
   @code.instructions.push(Instruction { operation, line: @line, section: @section })
+}
+
+fn Compiler.here(self) -> Size { @code.instructions.size }
+
+// Leaves room for a jump whose target isn't known yet, and returns its position.
+fn Compiler.reserve_jump(edit self) -> Size {
+  @emit(:halt)
+  @here() - 1
+}
+
+fn Compiler.fill_jump(edit self, position: Size, jump: Operation) {
+  @code.instructions[position].operation = jump
 }
 
 fn Compiler.error(self, take message: Text) -> SourceError { SourceError { line: @line, message } }

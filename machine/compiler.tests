@@ -41,6 +41,8 @@ test problem {
   "thread a;end;thread a;end"             => "line 3: there's already a thread named `a`"
   "thread a;atomic s;end"                 => "line 1: this block has no `end`"
   "thread a;shared x = 1;end"             => "line 2: expected a statement"
+  "thread a;if 1;else;else;end;end"       => "line 4: this `else` has no `if`"
+  "thread a;if 1;local x = 1;else;x = 2;end;end" => "line 5: `x` isn't declared"
   "thread a;x = 1;end"                    => "line 2: `x` isn't declared"
   "thread a;local x = x;end"              => "line 2: `x` isn't declared"
   "thread a;atomic s;local x = 1;end;x = 2;end" => "line 5: `x` isn't declared"

@@ -1,7 +1,8 @@
 // Runs a program's threads one step at a time, with a checker watching.
 //
 // A step is something that another thread could notice. All that a thread does between two steps is
-// private, so it's run right after the first of them.
+// private, so it's run right after the first of them. Going around a loop is a step too, so that no
+// thread can keep the machine forever.
 
 import ../checker/checker { Checker }
 import ../checker/conflict { Thread, Violation }
@@ -77,6 +78,7 @@ pub fn Machine.step(edit self, thread: Thread) -> Step {
     }
     :lock(mutex) => @holders[mutex] = thread
     :unlock(mutex) => @holders[mutex] = none
+    :repeat(target) => core.position = target
     else => panic("a thread only pauses before a step")
   }
 
@@ -99,6 +101,7 @@ fn Machine.run_to_step(edit self, thread: Thread) {
 fn Machine.run_private_code(edit self, thread: Thread) fails Cause {
   edit core = @cores[thread]
   loop {
+    var next = core.position + 1
     match @code.instructions[core.position].operation {
       :push(number) => core.stack.push(number)
       :load(local) => core.stack.push(core.locals[local])
@@ -111,13 +114,15 @@ fn Machine.run_private_code(edit self, thread: Thread) fails Cause {
         left = core.pop()
         core.stack.push(calculate(left, operator, right))
       }
+      :jump(target) => next = target
+      :jump_if_zero(target) => if core.pop() == 0 { next = target }
       :begin => @checker.begin(thread)
       :end => @checker.end(thread)
       :unlock(mutex) if @holders[mutex] != thread => fail :mutex_not_held
-      :read(_) | :write(_) | :lock(_) | :unlock(_) | :halt => return
+      :read(_) | :write(_) | :lock(_) | :unlock(_) | :repeat(_) | :halt => return
     }
 
-    core.position += 1
+    core.position = next
   }
 }
 

@@ -10,22 +10,26 @@ fn value_of(expression: Str) -> Text {
 }
 
 test value_of {
-  "1 + x * 2"                   => "13"
-  "(1 + x) * 2"                 => "14"
-  "x - 2 -1"                    => "3"
-  "24 / x / 2"                  => "2"
-  "-x + 1"                      => "-5"
-  "-7 / 2 * 10 + -7 % 2"        => "-31"
+  "1 + x * 2"                                     => "13"
+  "(1 + x) * 2"                                   => "14"
+  "x - 2 -1"                                      => "3"
+  "24 / x / 2"                                    => "2"
+  "-x + 1"                                        => "-5"
+  "-7 / 2 * 10 + -7 % 2"                          => "-31"
   "(x < 6) + (x <= 6) * 2 + (x > 6) * 4 + (x >= 6) * 8" => "10"
   "(x < 7) + (x <= 5) * 2 + (x > 5) * 4 + (x >= 7) * 8" => "5"
-  "(x == 3 + 3) + (x != 6) * 2" => "1"
-  "1 / (x - 6)"                 => "division_by_zero"
-  "1 % 0"                       => "division_by_zero"
-  "9223372036854775807 + 1"     => "overflow"
-  "-9223372036854775808 - 1"    => "overflow"
-  "-9223372036854775808 * -1"   => "overflow"
-  "-9223372036854775808 / -1"   => "overflow"
-  "-9223372036854775808 % -1"   => "0"
+  "(x == 3 + 3) + (x != 6) * 2"                   => "1"
+  "(x and 7) + (x and 0) * 2 + (0 and 1 / 0) * 4" => "1"
+  "(x or 1 / 0) + (0 or x) * 2 + (0 or 0) * 4"    => "3"
+  "x == 6 or x == 6 and 0"                        => "1"
+  "0 and 0 or x > 5"                              => "1"
+  "1 / (x - 6)"                                   => "division_by_zero"
+  "1 % 0"                                         => "division_by_zero"
+  "9223372036854775807 + 1"                       => "overflow"
+  "-9223372036854775808 - 1"                      => "overflow"
+  "-9223372036854775808 * -1"                     => "overflow"
+  "-9223372036854775808 / -1"                     => "overflow"
+  "-9223372036854775808 % -1"                     => "0"
 }
 
 test "an update is lost though every access is locked, and the write that loses it is flagged" {
@@ -64,4 +68,37 @@ test "a thread crashes if it unlocks another's mutex, and the other goes on" {
   _ = machine.step(1)
   expect machine.crashes == [Crash { thread: 1, line: 9, cause: :mutex_not_held }]
   expect machine.can_step(0) and not machine.can_step(1) and not machine.can_step(2)
+}
+
+test "loops and branches nest" {
+  code = compile("""
+    shared start = 27
+    shared count = 0
+    shared peak = 0
+    thread collatz
+      local n = start
+      while n != 1
+        if n % 2 == 0
+          n = n / 2
+        else
+          n = 3 * n + 1
+          if n > peak
+            peak = n
+          end
+        end
+        count = count + 1
+      end
+    end
+    """)
+
+  var machine = Machine.new(code)
+  while machine.can_step(0) { _ = machine.step(0) }
+  expect machine.memory == [27, 111, 9232] and machine.has_finished(0)
+}
+
+test "a loop that touches nothing shared still takes steps" {
+  code = compile_lines("thread a;while 1;end;end")
+  var machine = Machine.new(code)
+  _ = machine.step(0)
+  expect machine.can_step(0)
 }
