@@ -1,5 +1,4 @@
-// The lines are separated by semicolons here.
-fn compile_lines(lines: Str) -> Code { compile(lines.replace(";", "\n")) }
+import ./samples { compile_lines }
 
 fn problem(lines: Str) -> Text {
   _ = compile_lines(lines) catch e { return "{e}" }

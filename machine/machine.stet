@@ -53,6 +53,10 @@ pub fn Machine.thread_count(self) -> Size { @cores.size }
 
 pub fn Machine.has_finished(self, thread: Thread) -> Bool { @next_operation(thread) is :halt }
 
+pub fn Machine.has_all_finished(self) -> Bool {
+  @cores.all(core => @code.instructions[core.position].operation is :halt)
+}
+
 pub fn Machine.can_step(self, thread: Thread) -> Bool {
   if thread >= @cores.size or @cores[thread].has_crashed or @has_finished(thread) { return false }
   if @next_operation(thread) is :lock(mutex) { @holders[mutex] is none } else { true }

@@ -1,6 +1,5 @@
 import ./compiler { compile }
-
-fn compile_lines(lines: Str) -> Code { compile(lines.replace(";", "\n")) }
+import ./samples { compile_lines }
 
 fn value_of(expression: Str) -> Text {
   code = compile_lines("shared x = 6;thread a;x = {expression};end") catch e { return "{e}" }

@@ -1,0 +1,128 @@
+// Runs a program under a schedule. The same schedule always gives the same run.
+
+import random
+
+import ../checker/conflict { Thread, Violation }
+import ./code { Code }
+import ./machine { Crash, Machine, Site, Step }
+
+// Gives a step to a thread. Steps count from 1, and threads from 0 in the order they're declared.
+pub data Switch { step: Int, thread: Thread }
+
+// With `switches`, the threads take turns wherever no switch says otherwise. A turn lasts until the
+// thread finishes, waits for a mutex or goes around a loop.
+pub type Schedule = random(Int) | switches(List<Switch>)
+
+// A switch that's out of order, or whose thread can't take that step.
+pub data BadSwitch { switch: Switch }
+
+BadSwitch is Shown {
+  fn text(self) -> Text {
+    "the schedule can't give step {@switch.step} to thread {@switch.thread}"
+  }
+}
+
+pub type Ending = finished | deadlocked | crashed | out_of_steps
+
+pub data Run {
+  schedule: Schedule,
+  steps: Size,
+  ending: Ending,
+  violations: List<Violation<Site>>,
+  crashes: List<Crash>,
+  values: Map<Text, Int>,  // Of the shared variables, at the end.
+}
+
+type Scheduler = drawing(random.Rng) | following([Switch])
+
+pub type Runner {
+  code: read Code,
+  schedule: read Schedule,
+  max_steps: Size,
+  scheduler: Scheduler,
+  turn: Size = 0,  // Where the search for the next thread starts.
+  violations: List<Violation<Site>> = [],
+  pub readonly machine: Machine,
+  pub readonly steps: Size = 0,
+}
+
+pub fn Runner.new(code: Code, schedule: Schedule, max_steps: Size) -> Runner {
+  scheduler: Scheduler = match schedule {
+    :random(seed) => :drawing(random.new(seed))
+    :switches(switches) => :following(switches[..])
+  }
+
+  Runner { code, schedule, max_steps, scheduler, machine: Machine.new(code) }
+}
+
+// Returns none once the run is over.
+pub fn Runner.step(edit self) -> Step? fails BadSwitch {
+  if @steps == @max_steps { return none }
+  thread = try @choose()
+  step = @machine.step(thread)
+  @steps += 1
+  @turn = Int(thread) + Int(@code.instructions[step.site.position].operation is :repeat(_))
+  if step.violation is some(violation) { @violations.push(violation) }
+  step
+}
+
+// Takes the steps that are left.
+pub fn Runner.finish(take self) -> Run fails BadSwitch {
+  while @step() is not none {}
+
+  ending: Ending = if not @machine.crashes.is_empty() {
+    :crashed
+  } else if @next_in_turn() is not none {
+    :out_of_steps
+  } else if @machine.has_all_finished() {
+    :finished
+  } else {
+    :deadlocked
+  }
+
+  var values = Map<Text, Int>()
+  for at, variable in @code.variables { values[variable.name] = @machine.memory[at] }
+  Run {
+    schedule: @schedule,
+    steps: @steps,
+    ending,
+    violations: @violations,
+    crashes: @machine.crashes,
+    values,
+  }
+}
+
+fn Runner.choose(edit self) -> Thread? fails BadSwitch {
+  in_turn = @next_in_turn()
+  match edit @scheduler {
+    :drawing(rng) => {
+      if in_turn is none { return none }
+      loop {
+        thread = Thread(rng.below(@machine.thread_count()))
+        if @machine.can_step(thread) { return thread }
+      }
+    }
+    :following(switches) => {
+      switch = switches.first() else return in_turn
+      if switch.step > @steps + 1 and in_turn is not none { return in_turn }
+      if switch.step != @steps + 1 or not @machine.can_step(switch.thread) {
+        fail BadSwitch { switch }
+      }
+
+      switches = switches[1..]
+      switch.thread
+    }
+  }
+}
+
+fn Runner.next_in_turn(self) -> Thread? {
+  for thread in @turn..@machine.thread_count() {
+    if @machine.can_step(Thread(thread)) { return Thread(thread) }
+  }
+
+  for thread in 0..@turn {
+    if @machine.can_step(Thread(thread)) { return Thread(thread) }
+  }
+
+  none
+}

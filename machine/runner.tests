@@ -1,0 +1,62 @@
+import ./samples { compile_lines, leaky_counter, sound_counter }
+
+fn run(lines: Str, schedule: Schedule, max_steps: Size = 1000) -> Run {
+  code = compile_lines(lines)
+  Runner.new(code, schedule, max_steps).finish()
+}
+
+test "a random run is flagged exactly when it loses an increment" {
+  runs = List.filled_by(300, seed => run(leaky_counter, :random(seed)))
+  expect runs.all(
+    it => it.ending == :finished and it.violations.is_empty() == (it.values["count"] == 3)
+  )
+  expect 0 < runs.count(it => it.violations.is_empty()) < runs.size
+}
+
+test "a section that holds its mutex throughout is never flagged" (seed: Int) {
+  result = run(sound_counter, :random(seed))
+  expect result.violations.is_empty() and result.values["count"] == 3
+}
+
+test "a run's schedule makes it happen again" (seed: Int) {
+  first = run(leaky_counter, :random(seed))
+  expect run(leaky_counter, first.schedule) == first
+}
+
+test "threads take turns unless a switch says otherwise" {
+  expect run(leaky_counter, :switches([])).values["count"] == 3
+
+  switched = run(leaky_counter, :switches([Switch { step: 4, thread: 1 }]))
+  expect switched.values["count"] == 1 and switched.violations.size == 1
+}
+
+test "a thread that spins lets the others run" {
+  waiting = "shared flag = 0;thread a;while flag == 0;end;end;thread b;flag = 1;end"
+  expect run(waiting, :switches([])).ending == :finished
+}
+
+test "a switch that can't be made is refused" {
+  switch = each(
+    Switch { step: 2, thread: 0 },
+    Switch { step: 2, thread: 9 },
+    Switch { step: 1, thread: 1 },
+    Switch { step: Int.min_value(), thread: 1 },
+    Switch { step: 19, thread: 0 },
+    Switch { step: 500, thread: 0 },
+  )
+
+  expect run(leaky_counter, :switches([Switch { step: 1, thread: 1 }, switch])) fails BadSwitch {
+    switch,
+  }
+}
+
+fn ending(lines: Str) -> Ending { run(lines, :random(1), 4).ending }
+
+test ending {
+  ""                                       => :finished
+  "shared x = 0;thread a, b;x = x + 1;end" => :finished
+  "shared x = 0;thread a, b, c;x = x + 1;end" => :out_of_steps
+  "mutex m;thread a;lock m;lock m;end"     => :deadlocked
+  "mutex m;thread a, b;lock m;end"         => :deadlocked
+  "thread a;local x = 1 / 0;end"           => :crashed
+}
