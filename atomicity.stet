@@ -1,4 +1,7 @@
 // Catches sections that should act as one step, but that another thread got in the middle of.
+//
+// `compile` a program and run it on the simulated machine. If you have a simulator or a recording
+// of your own, feed its accesses to a Checker instead.
 
 pub module
 
@@ -6,6 +9,10 @@ import ./checker/checker
 import ./checker/conflict
 import ./checker/graph
 import ./checker/report
+import ./machine/code { Code }
+import ./machine/compiler
+import ./machine/machine
+import ./machine/runner { Runner }
 
 pub type Checker<Note: Plain> = checker.Checker<Note>
 pub type Footprint = checker.Footprint
@@ -17,7 +24,31 @@ pub type Edge<Note: Plain> = conflict.Edge<Note>
 pub type Violation<Note: Plain> = conflict.Violation<Note>
 pub type Label = report.Label
 
-// Shows the interleaving behind a violation. `label_of` gives your names for what it mentions.
+pub type SourceError = compiler.SourceError
+pub type Site = machine.Site
+pub type Crash = machine.Crash
+pub type Cause = machine.Cause
+pub type Schedule = runner.Schedule
+pub type Switch = runner.Switch
+pub type BadSwitch = runner.BadSwitch
+pub type Run = runner.Run
+pub type Ending = runner.Ending
+
+// Threads and their shared variables, ready for the simulated machine.
+pub type Program { code: Frozen<Code> }
+
+// README.md describes the language.
+pub fn compile(source: Str) -> Program fails SourceError {
+  Program { code: Frozen.of(compiler.compile(source)) }
+}
+
+// Runs the program once. A run with no violations says nothing about the steps that it didn't take,
+// so look at its `ending` too.
+pub fn Program.run(self, schedule: Schedule, max_steps: Size = 100_000_000) -> Run fails BadSwitch {
+  Runner.new(@code, schedule, max_steps).finish()
+}
+
+// Shows the interleaving behind a Checker's violation. `label_of` gives your names for an access.
 pub fn explain<Note: Plain>(
   violation: Violation<Note>,
   label_of: fn(Access<Note>) -> Label,

@@ -11,7 +11,8 @@ import ./code { Code, Operation, Operator }
 // The machine's note on an access: the instruction that made it, and the value read or written.
 pub type Site { pub readonly position: Size, pub readonly value: Int }
 
-pub data Step { thread: Thread, site: Site, violation: Violation<Site>? }
+// `access` is the access's number, if the step is one.
+pub data Step { thread: Thread, site: Site, access: Int?, violation: Violation<Site>? }
 
 pub table Cause    | message: Str {
   overflow         | "a result doesn't fit in 64 bits"
@@ -87,7 +88,8 @@ pub fn Machine.step(edit self, thread: Thread) -> Step {
   }
 
   @run_to_step(thread)
-  Step { thread, site, violation }
+  access: Int? = if operation is :read(_) | :write(_) { @checker.access_count } else { none }
+  Step { thread, site, access, violation }
 }
 
 fn Machine.next_operation(self, thread: Thread) -> Operation {

@@ -1,9 +1,12 @@
 // Runs a program under a schedule. The same schedule always gives the same run.
 
 import random
+import unicode
 
 import ../checker/conflict { Thread, Violation }
+import ../checker/report
 import ./code { Code }
+import ./listing
 import ./machine { Crash, Machine, Site, Step }
 
 // Gives a step to a thread. Steps count from 1, and threads from 0 in the order they're declared.
@@ -24,19 +27,35 @@ BadSwitch is Shown {
 
 pub type Ending = finished | deadlocked | crashed | out_of_steps
 
-pub data Run {
-  schedule: Schedule,
-  steps: Size,
-  ending: Ending,
-  violations: List<Violation<Site>>,
-  crashes: List<Crash>,
-  values: Map<Text, Int>,  // Of the shared variables, at the end.
+pub type Run {
+  code: Frozen<Code>,
+  pub readonly schedule: Schedule,
+  pub readonly steps: Size,
+  pub readonly ending: Ending,
+  pub readonly violations: List<Violation<Site>>,
+  pub readonly crashes: List<Crash>,
+  pub readonly values: Map<Text, Int>,  // Of the shared variables, at the end.
+}
+
+// Shows the interleaving behind each violation.
+pub fn Run.reports(self) -> List<Text> {
+  @violations.map(violation => report.explain(violation, access => listing.label(@code, access)))
+}
+
+// Makes the run happen again, and lists every step of it.
+pub fn Run.trace(self) -> Text {
+  var runner = Runner.new(@code, @schedule, @steps), rows = List<List<Text>>()
+  while (runner.step() catch _ { panic("this schedule worked before") }) is some(step) {
+    rows.push(listing.row(@code, step))
+  }
+
+  unicode.format_table(rows, []).trim_end()
 }
 
 type Scheduler = drawing(random.Rng) | following([Switch])
 
 pub type Runner {
-  code: read Code,
+  code: Frozen<Code>,
   schedule: read Schedule,
   max_steps: Size,
   scheduler: Scheduler,
@@ -46,7 +65,7 @@ pub type Runner {
   pub readonly steps: Size = 0,
 }
 
-pub fn Runner.new(code: Code, schedule: Schedule, max_steps: Size) -> Runner {
+pub fn Runner.new(code: Frozen<Code>, schedule: Schedule, max_steps: Size) -> Runner {
   scheduler: Scheduler = match schedule {
     :random(seed) => :drawing(random.new(seed))
     :switches(switches) => :following(switches[..])
@@ -83,6 +102,7 @@ pub fn Runner.finish(take self) -> Run fails BadSwitch {
   var values = Map<Text, Int>()
   for at, variable in @code.variables { values[variable.name] = @machine.memory[at] }
   Run {
+    code: @code,
     schedule: @schedule,
     steps: @steps,
     ending,

@@ -1,0 +1,59 @@
+const stale_check = """
+  shared stock = 1
+  mutex shelf
+  thread clerk
+    atomic sell
+      lock shelf
+      local seen = stock
+      unlock shelf
+      lock shelf
+      stock = seen - 1
+      unlock shelf
+    end
+  end
+  thread driver
+    lock shelf
+    stock = 9
+    unlock shelf
+  end
+  """
+
+test "a report and its trace show the interleaving, under the same numbers" {
+  run = compile(stale_check).run(:switches([Switch { step: 4, thread: 1 }]))
+  expect run.reports().join("") == """
+    clerk's sell did not act as one step:
+      #1  clerk   sell         reads stock   = 1 on line 6
+      #2  driver  lone access  writes stock  = 9 on line 15
+      #3  clerk   sell         writes stock  = 0 on line 9
+    No serial order keeps all of these conflicts:
+      clerk's sell precedes driver's lone access, as #1 reads stock before #2 writes it
+      driver's lone access precedes clerk's sell, as #2 writes stock before #3 writes it
+    """
+
+  expect run.trace() == """
+        clerk   sell  locks shelf       line 5
+    #1  clerk   sell  reads stock = 1   line 6
+        clerk   sell  unlocks shelf     line 7
+        driver        locks shelf       line 14
+    #2  driver        writes stock = 9  line 15
+        driver        unlocks shelf     line 16
+        clerk   sell  locks shelf       line 8
+    #3  clerk   sell  writes stock = 0  line 9   <- closes a cycle
+        clerk   sell  unlocks shelf     line 10
+    """
+}
+
+test "the trace of a run that was cut short stops where it did" {
+  run = compile("thread a\nwhile 1\nend\nend").run(:random(0), max_steps: 2)
+  expect run.ending == :out_of_steps
+    and run.trace().lines().map(line => line.words().list().join(" "))
+      == ["a loops line 3", "a loops line 3"]
+}
+
+test "a caller's own accesses can be checked and explained" {
+  var watcher = Checker<Int>.new(2)
+  watcher.begin(0)
+  expect watcher.read(0, 0x10, 0) is none and watcher.write(1, 0x10, 0) is none
+  violation = watcher.write(0, 0x10, 0) else panic("the update was lost")
+  expect explain(violation, access => Label.of(access)).starts_with("thread 0's section 1 did not")
+}
