@@ -13,6 +13,7 @@ import ./machine/code { Code }
 import ./machine/compiler
 import ./machine/machine
 import ./machine/runner { Runner }
+import ./machine/search
 
 pub type Checker<Note: Plain> = checker.Checker<Note>
 pub type Footprint = checker.Footprint
@@ -33,6 +34,8 @@ pub type Switch = runner.Switch
 pub type BadSwitch = runner.BadSwitch
 pub type Run = runner.Run
 pub type Ending = runner.Ending
+pub type Limits = search.Limits
+pub type Verdict = search.Verdict
 
 // Threads and their shared variables, ready for the simulated machine.
 pub type Program { code: Frozen<Code> }
@@ -47,6 +50,9 @@ pub fn compile(source: Str) -> Program fails SourceError {
 pub fn Program.run(self, schedule: Schedule, max_steps: Size = 100_000_000) -> Run fails BadSwitch {
   Runner.new(@code, schedule, max_steps).finish()
 }
+
+// Looks for a schedule under which a section is broken.
+pub fn Program.search(self, limits: Limits = Limits {}) -> Verdict { search.search(@code, limits) }
 
 // Shows the interleaving behind a Checker's violation. `label_of` gives your names for an access.
 pub fn explain<Note: Plain>(

@@ -1,0 +1,72 @@
+// Tries a program's schedules, starting with those that have the fewest switches.
+
+import ../checker/conflict { Thread }
+import ./code { Code }
+import ./runner { Run, Runner, Schedule, Switch }
+
+pub data Limits { max_runs: Size = 100_000, max_steps: Size = 10_000 }
+
+// The search ends with the first of these that applies. Only `serializable` clears the program.
+pub type Verdict =
+  | flagged(Run)        // A run has a violation, and none with fewer switches does.
+  | unfinished(Run)     // A run deadlocked, crashed or reached `max_steps`.
+  | gave_up             // There are more schedules than `max_runs`.
+  | serializable(Size)  // The program has this many schedules, and they all passed.
+
+// The schedules that have been found and not yet tried.
+type Frontier { waiting: Deque<List<Switch>> = Deque(), room: Size, has_overflowed: Bool = false }
+
+pub fn search(code: Frozen<Code>, limits: Limits) -> Verdict {
+  var frontier = Frontier { room: limits.max_runs }, unfinished: Run? = none
+  frontier.offer([])
+  while frontier.waiting.pop_front() is some(switches) {
+    run = try_schedule(code, switches, limits.max_steps, edit frontier) catch _ {
+      panic("a switch is only made to a thread that could take that step")
+    }
+
+    if not run.violations.is_empty() { return :flagged(run) }
+    if run.ending != :finished and unfinished is none { unfinished = run }
+  }
+
+  if unfinished is some(run) { return :unfinished(run) }
+  if frontier.has_overflowed { :gave_up } else { :serializable(limits.max_runs - frontier.room) }
+}
+
+// Runs a schedule, and offers each one that adds a switch after its last. Every interleaving is
+// reached that way exactly once, by the steps at which it departs from taking turns.
+fn try_schedule(
+  code: Frozen<Code>,
+  switches: [Switch],
+  max_steps: Size,
+  edit frontier: Frontier,
+) -> Run {
+  schedule: Schedule = :switches(copy switches)
+  last_switch = switches.last()?.step else 0
+  var runner = Runner.new(code, schedule, max_steps), ready = List<Thread>()
+  while not frontier.has_overflowed {
+    ready.clear()
+    if runner.steps >= last_switch {
+      for thread in 0..code.threads.size {
+        if runner.machine.can_step(Thread(thread)) { ready.push(Thread(thread)) }
+      }
+    }
+
+    step = runner.step() else break
+    for thread in ready {
+      if thread != step.thread {
+        frontier.offer(switches + [Switch { step: runner.steps, thread }])
+      }
+    }
+  }
+
+  runner.finish()
+}
+
+fn Frontier.offer(edit self, take switches: List<Switch>) {
+  if @room == 0 {
+    @has_overflowed = true
+  } else {
+    @room -= 1
+    @waiting.push_back(switches)
+  }
+}
