@@ -1,0 +1,68 @@
+// Runs large programs on the built machine, checks the answers, and prints how long each took.
+
+import atomicity { compile }
+
+data Unexpected { title: Text }
+
+fn expect_true(
+  title: Str,
+  is_right: fn() -> Bool fails atomicity.SourceError | atomicity.BadSwitch,
+) {
+  start = Clock.monotonic()
+  if not is_right() { fail Unexpected { title } }
+  Console.print("{title}: {(Clock.monotonic() - start).ms()} ms")
+}
+
+// Each thread adds to a count `rounds` times, with `gap` between its read and its write.
+fn counters(threads: Int, rounds: Int, gap: Str = "") -> Text {
+  """
+    shared count = 0
+    mutex guard
+    thread {List.filled_by(threads, n => "t{n}").join(", ")}
+      local left = {rounds}
+      while left > 0
+        atomic add
+          lock guard
+          local seen = count
+          {gap}
+          count = seen + 1
+          unlock guard
+        end
+        left = left - 1
+      end
+    end
+    """
+}
+
+fn main() {
+  expect_true("ten million steps", () => {
+    run = compile(counters(8, 250_000)).run(:random(1))
+    run.steps == 10_000_000 and run.violations.is_empty() and run.values["count"] == 2_000_000
+  })
+
+  expect_true("the most threads", () => {
+    run = compile(counters(65_536, 1)).run(:switches([]))
+    run.ending == :finished and run.violations.is_empty() and run.values["count"] == 65_536
+  })
+
+  expect_true("a report for each of many violations", () => {
+    run = compile(counters(8, 10_000, "unlock guard\nlock guard")).run(:random(1))
+    run.reports().size > 10_000 and run.trace().count("closes a cycle") == run.violations.size
+  })
+
+  expect_true("a search of as many runs as the default allows", () => {
+    compile(counters(4, 5)).search() == :gave_up
+  })
+
+  // Every section is open and leads to all those after it, which is the graph's worst case.
+  expect_true("a cycle through a thousand open sections", () => {
+    var checker = atomicity.Checker<u8>.new(1000)
+    for thread in 0..1000 {
+      checker.begin(u16(thread))
+      _ = checker.read(u16(thread), u64(thread), 0)
+      _ = checker.write(u16(thread), u64(thread + 1), 0)
+    }
+
+    checker.read(0, 1000, 0)?.edges.size == 1000
+  })
+}
