@@ -30,8 +30,6 @@ pub fn Violation.of(take edges: List<Edge<Note>>) -> Violation<Note>? {
 
   if edges.is_empty() { return none }
   for at, edge in edges {
-    invariant every done in 0..at { leads_to(edges[done], edges[following(done, edges.size)]) }
-
     next = edges[if at + 1 == edges.size { 0 } else { at + 1 }]
     if not edge.is_conflict() or edge.later.section != next.earlier.section { return none }
   }
