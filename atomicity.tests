@@ -43,6 +43,12 @@ test "a report and its trace show the interleaving, under the same numbers" {
     """
 }
 
+test "a violation's accesses have their lines and values" {
+  run = compile(stale_check).run(:switches([Switch { step: 4, thread: 1 }]))
+  notes = run.violations[0].edges.map(edge => edge.later.note)
+  expect notes.map(site => (site.line, site.value)) == [(15, 9), (9, 0)]
+}
+
 test "the trace of a run that was cut short stops where it did" {
   run = compile("thread a\nwhile 1\nend\nend").run(:random(0), max_steps: 2)
   expect run.ending == :out_of_steps

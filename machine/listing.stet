@@ -11,14 +11,13 @@ pub fn label(code: Code, access: Access<Site>) -> Label {
     thread: code.threads[access.thread].name,
     section: section_name(code, site) else "lone access",
     place: code.variables[Int(access.address)].name,
-    detail: "= {site.value} on line {code.instructions[site.position].line}",
+    detail: "= {site.value} on line {site.line}",
   }
 }
 
 // Returns the cells of a step's row in a trace. An access has the number that reports give it.
 pub fn row(code: Code, step: Step) -> List<Text> {
-  instruction = code.instructions[step.site.position]
-  action = match instruction.operation {
+  action = match code.instructions[step.site.position].operation {
     :read(variable) => "reads {code.variables[variable].name} = {step.site.value}"
     :write(variable) => "writes {code.variables[variable].name} = {step.site.value}"
     :lock(mutex) => "locks {code.mutexes[mutex]}"
@@ -32,7 +31,7 @@ pub fn row(code: Code, step: Step) -> List<Text> {
     code.threads[step.thread].name,
     section_name(code, step.site) else "",
     action,
-    "line {instruction.line}",
+    "line {step.site.line}",
     if step.violation is none { "" } else { "<- closes a cycle" },
   ]
 }

@@ -6,10 +6,11 @@
 
 import ../checker/checker { Checker }
 import ../checker/conflict { Thread, Violation }
-import ./code { Code, Operation, Operator }
+import ./code { Code, Instruction, Operation, Operator }
 
-// The machine's note on an access: the instruction that made it, and the value read or written.
-pub type Site { pub readonly position: Size, pub readonly value: Int }
+// The machine's note on an access: the value read or written, and where that happened in the
+// source and in the compiled code.
+pub data Site { value: Int, line: Int, position: Size }
 
 // `access` is the access's number, if the step is one.
 pub data Step { thread: Thread, site: Site, access: Int?, violation: Violation<Site>? }
@@ -66,9 +67,9 @@ pub fn Machine.can_step(self, thread: Thread) -> Bool {
 pub fn Machine.step(edit self, thread: Thread) -> Step {
   require @can_step(thread)
 
-  operation = @next_operation(thread)
   edit core = @cores[thread]
-  var site = Site { position: core.position, value: 0 }, violation: Violation<Site>? = none
+  Instruction { operation, line, .. } = @code.instructions[core.position]
+  var site = Site { value: 0, line, position: core.position }, violation: Violation<Site>? = none
   core.position += 1
   match operation {
     :read(variable) => {
