@@ -20,3 +20,19 @@
 4. Discarding old nodes never hides a violation.
 5. The checker stays small however long my run is.
 6. A report shows the interleaving responsible, and I can make it happen again.
+
+## Other rules
+- Every cycle of a run passes through a flagged section, but not every section on a cycle is flagged:
+  only the one whose access closed it. If that access closes several, the report has the one through
+  the latest access that conflicts with it.
+- A run keeps all of its violations, so a Run grows with those. A Checker keeps none.
+- Ending a section that wasn't begun, or naming a thread that a Checker doesn't have, is the caller's
+  bug and panics.
+- All threads start together. A mutex isn't reentrant, and stays held if its thread ends.
+- A thread crashes if it overflows, divides by zero or unlocks a mutex that it doesn't hold. The
+  others go on, and the run's ending is `crashed` whatever else happens. Division rounds toward 0.
+- A step is a read, a write, a lock, an unlock or a pass around a loop.
+- A search goes on past a run that didn't finish, in case a later one is flagged. It never clears a
+  program that can spin while it waits, since that has no end of schedules.
+- A name is declared before it's used and can't hide another. A program has at most 65,536 threads,
+  and an expression nests at most 200 deep.

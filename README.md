@@ -1,4 +1,142 @@
 # Atomic Section Checker
 
-A package that catches supposedly indivisible operations being interleaved harmfully, even when
-every individual access is properly locked.
+A routine can lock every access and still go wrong, because another thread slips in between its
+check and its update. Mark the sections that should act as one step, and this package runs them on a
+simulated machine and shows you an interleaving that breaks one.
+
+Add it to a project with `stet add PATH_TO_THIS_FOLDER local/atomicity`. It uses no ports.
+
+```stet
+import local/atomicity
+
+const bank = """
+  shared balance = 100
+  mutex account
+
+  thread ann, bob
+    atomic withdraw
+      lock account
+      local has_enough = balance >= 70
+      unlock account
+      if has_enough
+        lock account
+        balance = balance - 70
+        unlock account
+      end
+    end
+  end
+  """
+
+fn main() {
+  match atomicity.compile(bank).search() {
+    :flagged(run) => for report in run.reports() { Console.print(report) }
+    :unfinished(run) => Console.print("A run didn't finish ({run.ending}):\n{run.trace()}")
+    :gave_up => Console.print("Nothing was found, but there are too many schedules to try.")
+    :serializable(count) => Console.print("All {count} schedules have a serial order.")
+  }
+}
+```
+```text
+ann's withdraw did not act as one step:
+  #1  ann  withdraw  reads balance   = 100 on line 7
+  #4  bob  withdraw  writes balance  = 30 on line 11
+  #5  ann  withdraw  reads balance   = 30 on line 11
+No serial order keeps all of these conflicts:
+  ann's withdraw precedes bob's withdraw, as #1 reads balance before #4 writes it
+  bob's withdraw precedes ann's withdraw, as #4 writes balance before #5 reads it
+```
+demo/main.stet goes on to print the whole run, and to clear a mended version. Build it with
+`stet build demo/main.stet -o tmp/demo`.
+
+## What's flagged
+Two accesses conflict if they're to the same variable and one is a write, or if one thread makes
+both. A run is flagged when its sections can't be put in a serial order that keeps every conflict as
+it happened. An access outside any section counts as a section of its own, and a section inside
+another is part of that one. Taking a lock isn't an access.
+
+## The machine
+| Call | What it does |
+|-|-|
+| `compile(source)` | Returns a Program, or fails with a line and a message. |
+| `program.search(Limits { max_runs, max_steps })` | Tries schedules, simplest first. The defaults are 100,000 runs of up to 10,000 steps. Only `:serializable` says that all were tried and passed. |
+| `program.run(:random(seed), max_steps)` | Runs once, picking a thread at random for each step. The default is 100 million steps. |
+| `program.run(:switches([Switch { step: 4, thread: 1 }]))` | Runs once, with the threads taking turns except at those steps. Pass any run's `schedule` to repeat it. |
+| `run.violations`, `run.reports()` | Each cycle, as data or as text. Threads and addresses count from 0 as they're declared, and an access's `note` has its `line` and `value`. |
+| `run.trace()` | Every step, locks included. Row n is step n. |
+| `run.ending`, `run.crashes`, `run.values` | Whether it finished, deadlocked, crashed or ran out of steps, and what it left in memory. |
+
+A program has one statement on each line, and `#` starts a comment.
+
+| Line | Meaning |
+|-|-|
+| `shared x = 0` | Declares a shared 64-bit integer. Each mention of it is a separate read or write. |
+| `mutex m` | Declares a lock. |
+| `thread a, b` … `end` | Declares threads that run the same code. The rest go inside one. |
+| `atomic name` … `end` | Marks a section. It's only watched, and doesn't keep other threads out. |
+| `lock m`, `unlock m` | Takes or releases a lock. |
+| `local n = x + 1`, `x = n` | Declares a thread's own variable until the end of the block, or assigns. |
+| `if c` … `else` … `end`, `while c` … `end` | Any value but 0 is true. |
+
+From loosest to tightest, the operators are `or`, `and`, the comparisons `== != < <= > >=`, `+ -`
+and `* / %`. They group from the left, and `and` and `or` skip a right side that they don't need.
+Memory is sequentially consistent: every thread sees a write at once.
+
+## Watching a simulator of your own
+A Checker takes events one at a time, for any 64-bit addresses and up to 65,536 threads. Each access
+carries a note of a type that you choose, which comes back in violations.
+
+```stet
+import local/atomicity { Checker, Label }
+
+fn main() {
+  var checker = Checker<Int>.new(2)  // Two threads, and the notes are line numbers.
+  checker.begin(0)
+  results = [checker.read(0, 0x40, 11), checker.write(1, 0x40, 25), checker.write(0, 0x40, 12)]
+  checker.end(0)
+
+  for result in results {
+    violation = result else continue
+    Console.print(atomicity.explain(violation, access => {
+      Label { ..Label.of(access), detail: "line {access.note}" }
+    }))
+  }
+}
+```
+
+## Size and speed
+The graph has a node only for each open section, and discards it when the section ends. A node keeps
+at most one edge for each thread, which is enough to trace any cycle through finished sections
+(checker/graph.stet). Past accesses are forgotten once no open section leads to them. So memory
+doesn't grow with a run's length, only with the addresses that an open section leads to.
+`checker.footprint()` says what's held.
+
+These are from the scripts in test/. The first four are runs of ten million accesses, and include
+the time to make them up.
+
+| Load | Time | Most held |
+|-|-|-|
+| 8 threads, 1,000 addresses | 50 ns an access | 2,100 accesses |
+| 1,000 threads, 100,000 addresses | 70 ns an access | 3,300 accesses |
+| 64 threads racing in long sections | 110 ns an access | 7,000 accesses, 1,300 edges |
+| One section left open, leading to 100,000 addresses | 200 to 350 ns an access | 200,000 accesses, 8 edges |
+| The machine, with 8 threads | 80 ns a step | |
+
+Many threads cost more. A checker reserves a bit for each pair of them, n open sections that all lead
+to one another hold about n²/2 edges, and a random schedule takes longer to pick a thread when most
+are waiting: 8 µs a step with 1,000 threads on one mutex, and 0.7 ms with 65,536. A search of a
+program that never ends takes about 45 seconds to use up the default limits.
+
+## What's proved and what's tested
+**Proved:** the edges of every Violation form a cycle, each joins two conflicting accesses in the
+order of their numbers, and no serial order of the sections keeps them all. The graph's answer is
+checked for that on every report, and one that failed would be a panic. The proofs are checked for
+notes of type Int, and don't look at the note.
+
+**Only tested,** against a plain version that keeps every access and searches for a serial order:
+- The accesses in a report are ones that really happened, in the sections that it says.
+- A run is flagged at the very access that leaves it with no serial order, so discarding nodes hides
+  nothing.
+
+Other tests show that forgetting accesses changes no report and keeps the checker small, and that a
+search counts the same schedules as trying every thread at every step. The language, the machine and
+the text of reports are tested by examples.
