@@ -36,6 +36,7 @@ pub type Run {
   pub readonly crashes: List<Crash>,
   pub readonly values: Map<Text, Int>,  // Of the shared variables, at the end.
 }
+  claim (@ending == :crashed) == not @crashes.is_empty()
 
 // Shows the interleaving behind each violation.
 pub fn Run.reports(self) -> List<Text> {

@@ -17,9 +17,24 @@ pub type Verdict =
 type Frontier { waiting: Deque<List<Switch>> = Deque(), room: Size, has_overflowed: Bool = false }
 
 pub fn search(code: Frozen<Code>, limits: Limits) -> Verdict {
+  // The program is flagged if any run that was tried has a violation, and is only cleared if they
+  // all finished. That every schedule gets tried is only tested.
+  claim (result is :flagged(_)) == any try_schedule returned run { not run.violations.is_empty() }
+  claim if result is :serializable(_) | :gave_up {
+    every try_schedule returned run { run.ending == :finished and run.crashes.is_empty() }
+  }
+
+  // The count is of the runs that were made, and a run that's shown has what it's shown for.
+  claim if result is :serializable(count) { 0 < count == try_schedule.calls.size }
+  claim if result is :flagged(run) { not run.violations.is_empty() }
+  claim if result is :unfinished(run) { run.ending != :finished }
+
   var frontier = Frontier { room: limits.max_runs }, unfinished: Run? = none
   frontier.offer([])
   while frontier.waiting.pop_front() is some(switches) {
+    invariant try_schedule.calls.size + frontier.waiting.size + frontier.room == limits.max_runs
+    invariant frontier.has_overflowed or frontier.room < limits.max_runs
+
     run = try_schedule(code, switches, limits.max_steps, edit frontier) catch _ {
       panic("a switch is only made to a thread that could take that step")
     }
@@ -40,6 +55,10 @@ fn try_schedule(
   max_steps: Size,
   edit frontier: Frontier,
 ) -> Run {
+  claim frontier.waiting.size + frontier.room == old frontier.waiting.size + old frontier.room
+  claim frontier.room <= old frontier.room
+  claim frontier.has_overflowed or not old frontier.has_overflowed
+
   schedule: Schedule = :switches(copy switches)
   last_switch = switches.last()?.step else 0
   var runner = Runner.new(code, schedule, max_steps), ready = List<Thread>()

@@ -1,4 +1,4 @@
-import ./machine { Machine }
+import ./machine { Cause, Machine }
 import ./samples { compile_lines, leaky_counter, sound_counter }
 
 fn verdict(lines: Str, limits: Limits = Limits {}) -> Verdict {
@@ -30,6 +30,15 @@ test "a deadlock doesn't clear the program, and doesn't hide a violation" {
 
   expect verdict(crossed + "end") is :unfinished(run) and run.ending == :deadlocked
   expect verdict(crossed + "x = 5;end") is :flagged(_)
+}
+
+test "a crash under just one schedule doesn't clear the program, and doesn't hide a violation" {
+  (setter, divider) = ("thread a;x = 0;end", "thread b;x = 10 / x;end")
+  threads = each("{setter};{divider}", "{divider};{setter}")
+
+  :unfinished(run) = verdict("shared x = 1;{threads}") else panic("the crash wasn't found")
+  expect run.ending == :crashed and run.crashes.map(it => it.cause) == [Cause.division_by_zero]
+  expect verdict("shared x = 1;{threads};thread c;atomic s;x = x;end;end") is :flagged(_)
 }
 
 // Tries each thread at each step, and returns how many runs there are and whether any is flagged.
