@@ -28,13 +28,13 @@ fn Recorder.watch(edit self, position: Int, event: Event) -> Access<Int>? {
   access
 }
 
-fn conflict(a: Access<Int>, b: Access<Int>) -> Bool {
+fn conflict<Note: Plain>(a: Access<Note>, b: Access<Note>) -> Bool {
   a.thread == b.thread or (a.address == b.address and (a.kind == :write or b.kind == :write))
 }
 
 // Builds a serial order, by picking sections that needn't wait for any of those that are left.
 // Each of `cuts` is an access that begins a new part of its section.
-pub fn has_serial_order(accesses: [Access<Int>], cuts: [Access<Int>]) -> Bool {
+pub fn has_serial_order<Note: Plain>(accesses: [Access<Note>], cuts: [Access<Note>]) -> Bool {
   parts = accesses.map(access => {
     cut = cuts.last_where(it => it.section == access.section and it.number <= access.number)
     cut?.number else access.section
