@@ -14,7 +14,7 @@ fn plainly(access: Access<Site>) -> Access<(Int, Int)> {
 }
 
 // Has the interpreter follow a run's trace, and expects the same steps, reports and ending.
-fn expect_same_run(program: Drawn, run: Run) {
+pub fn expect_same_run(program: Drawn, run: Run) {
   var plain = Interpreter.new(program), cuts = List<Access<(Int, Int)>>()
   rows = run.trace().lines().map(row => row.words().list().join(" "))
   expect rows.size == run.steps

@@ -1,4 +1,10 @@
+import ../checker/model as plain_checker { has_serial_order }
+import ./compiler { compile }
+import ./interpreter { Interpreter }
 import ./machine { Cause, Machine }
+import ./model { expect_same_run }
+import ./programs { draw }
+import ./runner { Ending }
 import ./samples { compile_lines, leaky_counter, sound_counter }
 
 fn verdict(lines: Str, limits: Limits = Limits {}) -> Verdict {
@@ -76,5 +82,64 @@ test "the search agrees with trying each thread at each step" {
     expect verdict(lines) is :flagged(_)
   } else {
     expect verdict(lines) == :serializable(count)
+  }
+}
+
+// How one run of the interpreter went. A switch is a step that isn't taken in turn.
+data Outcome { switches: Int, is_flagged: Bool, is_finished: Bool }
+
+fn every_outcome(plain: Interpreter, steps_left: Int, switches: Int = 0) -> List<Outcome> {
+  ready = plain.ready()
+  if ready.is_empty() or steps_left == 0 {
+    is_flagged = not has_serial_order(plain.accesses, [])
+    return [Outcome { switches, is_flagged, is_finished: plain.ending() == :finished }]
+  }
+
+  ready.flat_map(thread => {
+    var next = copy plain
+    _ = next.step(thread)
+    every_outcome(next, steps_left - 1, switches + Int(thread != ready[0]))
+  })
+}
+
+fn switch_count(run: Run) -> Int {
+  :switches(switches) = run.schedule else panic("a search lists its switches")
+  switches.size
+}
+
+// Searches a drawn program, and expects the verdict that all of the interpreter's runs call for.
+fn checked_verdict(seed: Int) -> Verdict {
+  (program, max_steps) = (draw(seed, 1, 2), 8)
+  outcomes = every_outcome(Interpreter.new(program), max_steps)
+  code = Frozen.of(compile(program.source))
+  found = search(code, Limits { max_runs: outcomes.size, max_steps })
+  if found is :flagged(run) | :unfinished(run) { expect_same_run(program, run) }
+
+  if outcomes.filter(it => it.is_flagged).map(it => it.switches).min() is some(fewest) {
+    expect found is :flagged(run) and not run.violations.is_empty() and switch_count(run) == fewest
+  } else if outcomes.any(it => not it.is_finished) {
+    expect found is :unfinished(run) and run.ending != :finished
+  } else {
+    expect found == :serializable(outcomes.size)
+    expect search(code, Limits { max_runs: outcomes.size - 1, max_steps }) == :gave_up
+  }
+
+  found
+}
+
+test "a drawn program's verdict is right, and a flagged run has the fewest switches" (seed: Int) {
+  _ = checked_verdict(seed)
+}
+
+test "the drawn programs get each kind of verdict, and some need several switches" {
+  set_time_limit(120s)
+  verdicts = List.filled_by(1000, seed => checked_verdict(seed))
+  expect verdicts.count(it => it is :serializable(_)) > 300
+  for count in 0..=3 {
+    expect verdicts.any(it => it is :flagged(run) and switch_count(run) == count)
+  }
+
+  for ending in [Ending.deadlocked, :crashed, :out_of_steps] {
+    expect verdicts.count(it => it is :unfinished(run) and run.ending == ending) > 20
   }
 }
