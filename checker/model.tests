@@ -2,6 +2,7 @@
 
 import random
 
+import ../test/plain_graph { PlainGraph }
 import ./checker { Checker }
 import ./conflict { Access, Thread, Violation }
 import ./traces { Action, Event, feed }
@@ -62,7 +63,8 @@ pub fn has_serial_order<Note: Plain>(accesses: [Access<Note>], cuts: [Access<Not
 fn expect_real(violation: Violation<Int>, accesses: [Access<Int>]) {
   expect violation.closing_access() == accesses[accesses.size - 1]
   for edge in violation.edges {
-    expect accesses.has(edge.earlier) and accesses.has(edge.later)
+    expect accesses.get(edge.earlier.number - 1) == edge.earlier
+    expect accesses.get(edge.later.number - 1) == edge.later
     expect edge.earlier.number < edge.later.number and conflict(edge.earlier, edge.later)
   }
 }
@@ -90,17 +92,24 @@ fn expect_agreement(take checker: Checker<Int>, events: [Event]) -> Int {
 // These are in three different words of the graph's rows.
 const threads: [Thread; 8] = [0, 1, 64, 2, 129, 63, 65, 128]
 
-// The seed also decides how crowded the run is, and how long each thread's sections are.
-fn random_run(seed: Int, length: Size) -> List<Event> {
+// The seed also decides how crowded the run is, and how long each thread's sections are. Each
+// thread runs `slowdown` times less often than the one before it.
+fn random_run(
+  seed: Int,
+  length: Size,
+  most_addresses: Int = 24,
+  slowdown: F64 = 1.0,
+) -> List<Event> {
   var rng = random.new(seed)
   thread_count = rng.between(2, threads.size)
-  address_count = rng.between(1, 24)
+  address_count = rng.between(1, most_addresses)
   write_share = 0.1 + 0.6 * rng.float()
   end_shares = List.filled_by(thread_count, _ => 0.6 * rng.float())
+  paces = List.filled_by(thread_count, at => slowdown.powi(-at))
 
   var depths = List.filled(thread_count, 0)
   List.filled_by(length, _ => {
-    at = rng.below(thread_count)
+    at = rng.weighted(paces) else panic("every pace is above zero")
     action: Action = if depths[at] > 0 and rng.chance(end_shares[at]) {
       depths[at] -= 1
       :end
@@ -136,6 +145,45 @@ test "compacting after every event changes no report" {
 
     expect thorough.footprint().accesses == thorough.access_count
   }
+}
+
+// Checks every answer of a run that's long enough for the checker to compact by itself, and in
+// which the slower threads' sections stay open meanwhile. Returns how many cycles spanned a
+// compaction.
+fn expect_long_agreement(seed: Int) -> Int {
+  var checker = Checker<Int>.new(130), plain = PlainGraph.new(), recorder = Recorder {}
+  var compacted_at = 0, spanning = 0
+  for position, event in random_run(seed, 12_000, most_addresses: 1000, slowdown: 2.5) {
+    held = checker.footprint().accesses
+    found = feed(edit checker, position, event)
+    _ = recorder.watch(position, event)
+    if checker.footprint().accesses < held { compacted_at = checker.access_count }
+
+    match event.action {
+      :begin => plain.begin(event.thread)
+      :end => plain.end(event.thread)
+      :access(kind, address) => {
+        closing = found.map(violation => violation.edges[violation.edges.size - 1].earlier.number)
+        expect closing == plain.access(event.thread, address, kind == :write)
+      }
+    }
+
+    violation = found else continue
+    expect_real(violation, recorder.accesses)
+    if violation.edges.any(edge => edge.earlier.number < compacted_at) { spanning += 1 }
+  }
+
+  expect compacted_at > 0
+  spanning
+}
+
+test "a long run gets the same reports as from a checker that forgets nothing" (seed: Int) {
+  _ = expect_long_agreement(seed)
+}
+
+test "the long runs have plenty of cycles that span a compaction" {
+  set_time_limit(120s)
+  expect List.filled_by(40, seed => expect_long_agreement(seed)).sum() > 50
 }
 
 test "every run of four accesses by two threads is judged correctly" {

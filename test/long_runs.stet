@@ -3,20 +3,23 @@
 import atomicity { Checker, Thread }
 import random
 
-const accesses = 10_000_000
+import ./plain_graph { PlainGraph }
 
 // Sections read a setting that all threads share, and then update records of one word each.
 data Load {
   title: Text,
   threads: Int,
   records: Int,
+  accesses: Int = 10_000_000,
   updates: Int = 2,             // In each section.
   is_locked: Bool = true,       // Whether a record is held from its read until its write.
   has_straggler: Bool = false,  // Whether one more section stays open, and leads to all the rest.
+  is_compared: Bool = false,    // Whether each answer is compared with the plain graph's.
 }
 
 data Worker { done: Int = 0, record: Int? = none }
 data Outcome { reports: Int = 0, most_edges: Int = 0, most_accesses: Int = 0 }
+data Disagreement { load: Text, access: Int }
 data Unexpected { load: Text, outcome: Outcome }
 
 const setting: u64 = 0
@@ -26,6 +29,7 @@ fn address_of(record: Int) -> u64 { u64(8 + 8 * record) }
 fn play(load: Load) -> Outcome {
   var checker = Checker<u32>.new(load.threads + 1), rng = random.new(1), outcome = Outcome {}
   var workers = List.filled(load.threads, Worker {}), is_held = List.filled(load.records, false)
+  var plain = PlainGraph.new()
 
   straggler = Thread(load.threads)
   if load.has_straggler {
@@ -33,26 +37,41 @@ fn play(load: Load) -> Outcome {
     _ = checker.write(straggler, setting, 0)
   }
 
-  while checker.access_count < accesses {
+  while checker.access_count < load.accesses {
     thread = Thread(rng.below(load.threads))
     edit worker = workers[thread]
-    found = if not checker.is_in_section(thread) {
+    (address, is_write) = if not checker.is_in_section(thread) {
       checker.begin(thread)
-      checker.read(thread, setting, 1)
+      if load.is_compared { plain.begin(thread) }
+      (setting, false)
     } else if worker.record.take() is some(record) {
       is_held[record] = false
       worker.done += 1
-      checker.write(thread, address_of(record), 2)
+      (address_of(record), true)
     } else {
       record = rng.below(load.records)
       if load.is_locked and replace(edit is_held[record], true) { continue }
       worker.record = record
-      checker.read(thread, address_of(record), 3)
+      (address_of(record), false)
+    }
+
+    found = if is_write {
+      checker.write(thread, address, 1)
+    } else {
+      checker.read(thread, address, 2)
+    }
+
+    if load.is_compared {
+      closing = found.map(violation => violation.edges[violation.edges.size - 1].earlier.number)
+      if closing != plain.access(thread, address, is_write) {
+        fail Disagreement { load: load.title, access: checker.access_count }
+      }
     }
 
     if worker.done == load.updates {
       worker.done = 0
       checker.end(thread)
+      if load.is_compared { plain.end(thread) }
     }
 
     held = checker.footprint()
@@ -61,7 +80,7 @@ fn play(load: Load) -> Outcome {
     outcome.most_accesses = max(outcome.most_accesses, held.accesses)
   }
 
-  if load.has_straggler and checker.write(straggler, setting, 4) is not none {
+  if load.has_straggler and checker.write(straggler, setting, 3) is not none {
     outcome.reports += 1
   }
 
@@ -71,7 +90,7 @@ fn play(load: Load) -> Outcome {
 fn expect_outcome(load: Load, is_right: fn(Outcome) -> Bool) {
   start = Clock.monotonic()
   outcome = play(load)
-  each_ns = (Clock.monotonic() - start).micros() * 1000 / accesses
+  each_ns = (Clock.monotonic() - start).micros() * 1000 / load.accesses
   Console.print("{load.title}: {each_ns} ns an access, {outcome}")
   if not is_right(outcome) { fail Unexpected { load: load.title, outcome } }
 }
@@ -104,6 +123,18 @@ fn main() {
       is_locked: false,
     }
 
-    expect_outcome(load, it => it.reports > 0 and it.most_edges < threads * threads)
+    expect_outcome(load, it => {
+      it.reports > 0 and it.most_edges < threads * threads and it.most_accesses < 10_000
+    })
+
+    // The plain graph is slower, so it follows a shorter run, of a hundred or more compactions.
+    compared = Load {
+      ..load,
+      title: "{load.title}, compared",
+      accesses: 1_000_000,
+      is_compared: true,
+    }
+
+    expect_outcome(compared, it => it.reports > 1000)
   }
 }
