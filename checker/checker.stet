@@ -23,6 +23,9 @@ pub type Checker<Note: Plain> {
   next_compaction: Size = batch_size,  // The size of the history at which it's compacted.
   pub readonly access_count: Int = 0,
 }
+  claim every past: Access<Note> {
+    if @history.has(past) { past.number <= @access_count }
+  }
 
 // Returns a checker for threads that are numbered from 0 up to `threads - 1`.
 pub fn Checker.new(threads: ThreadCount) -> Checker<Note> {

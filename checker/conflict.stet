@@ -48,10 +48,20 @@ fn Edge.is_conflict(self) -> Bool {
 
 // The claims are written in terms of these definitions, which are never compiled.
 
+pub spec fn shares_data<Note: Plain>(a: Access<Note>, b: Access<Note>) -> Bool {
+  a.address == b.address and not (a.kind is :read and b.kind is :read)
+}
+
 // Whether a serial order has to keep the section of `a` before that of `b`.
 pub spec fn must_precede<Note: Plain>(a: Access<Note>, b: Access<Note>) -> Bool {
-  shares_data = a.address == b.address and not (a.kind is :read and b.kind is :read)
-  a.number < b.number and a.section != b.section and (shares_data or a.thread == b.thread)
+  a.number < b.number and a.section != b.section and (shares_data(a, b) or a.thread == b.thread)
+}
+
+// An heir is the access itself, or a later one that conflicts with it and with all that it does.
+pub spec fn stands_for<Note: Plain>(heir: Access<Note>, access: Access<Note>) -> Bool {
+  heir.address == access.address
+    and heir.number >= access.number
+    and (heir.kind is :write or (access.kind is :read and heir.thread == access.thread))
 }
 
 spec fn following(at: Int, size: Int) -> Int {
