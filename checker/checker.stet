@@ -1,7 +1,7 @@
 // Watches a run's accesses as they happen, and reports each one that closes a cycle of conflicts.
 
 import ./conflict { Access, Edge, Kind, Thread, Violation }
-import ./graph { Graph, ThreadCount }
+import ./graph { Graph, ThreadCount, absent, edge_spreads }
 import ./history { History, Rivals }
 
 // The fewest accesses between compactions. This many still fit in a core's cache.
@@ -21,10 +21,11 @@ pub type Checker<Note: Plain> {
   graph: Graph<Note>,
   history: History<Note>,
   next_compaction: Size = batch_size,  // The size of the history at which it's compacted.
-  pub readonly access_count: Int = 0,
+  pub readonly access_count: Size = 0,
 }
+  claim @graph.thread_count() == @threads.size, @graph.is_transitive(@access_count)
   claim every past: Access<Note> {
-    if @history.has(past) { past.number <= @access_count }
+    if @history.has(past) { past.number <= @access_count and past.thread < @threads.size }
   }
 
 // Returns a checker for threads that are numbered from 0 up to `threads - 1`.
@@ -99,36 +100,82 @@ fn Checker.record(
   @access_count += 1
   number = @access_count
   edit watched = @threads[thread]
-  if watched.depth > 0 and watched.section is none {
-    watched.section = number
-    @graph.add_node(thread, number)
-  }
+  is_first = watched.depth > 0 and watched.section is none
+  if is_first { watched.section = number }
 
   access = Access { number, section: watched.section else number, address, thread, kind, note }
   rivals = @history.add(access)
-  violation = @find_cycle(access, rivals)
+  violation = find_cycle(@graph, @history, access, rivals)
 
   // The section is cut in two here. That lets the graph take this access's edges without getting a
   // cycle, so no conflict is lost, and a later report is always about a new break.
-  if violation is not none {
-    @graph.discard_node(thread)
-    @graph.add_node(thread, number)
-  }
+  if violation is not none { @graph.discard_node(thread) }
+  if violation is not none or is_first { @graph.add_node(thread, number) }
 
-  for earlier in @history.list(rivals) {
-    if earlier.thread != thread { @graph.add_edge(Edge { earlier, later: access }) }
-  }
-
+  add_edges(edit @graph, @history, access, rivals)
   violation
 }
 
-fn Checker.find_cycle(self, access: Access<Note>, rivals: Rivals) -> Violation<Note>? {
-  for earlier in @history.list(rivals) {
-    if @graph.reaches(access.thread, earlier) {
-      edges = @graph.cycle_closed_by(Edge { earlier, later: access })
+fn find_cycle<Note: Plain>(
+  graph: Graph<Note>,
+  history: History<Note>,
+  access: Access<Note>,
+  rivals: Rivals,
+) -> Violation<Note>? {
+  proved require access.thread < graph.thread_count()
+  proved require every rival in history.listed(rivals) {
+    rival.thread < graph.thread_count() and rival.number < absent
+  }
+
+  claim (result is none) == is_clear(graph, access, history.listed(rivals))
+
+  for earlier in history.list(rivals) {
+    if graph.reaches(access.thread, earlier) {
+      edges = graph.cycle_closed_by(Edge { earlier, later: access })
       return Violation.of(edges) else panic("the graph's links always lead back to their node")
     }
   }
 
   none
+}
+
+fn add_edges<Note: Plain>(
+  edit graph: Graph<Note>,
+  history: History<Note>,
+  access: Access<Note>,
+  rivals: Rivals,
+) {
+  spec listed = history.listed(rivals)
+  proved require access.thread < graph.thread_count(), graph.is_transitive(access.number)
+  proved require every rival in listed {
+    rival.thread < graph.thread_count() and rival.number < access.number
+  }
+
+  proved require is_clear(graph, access, listed)
+  claim graph.thread_count() == (old graph).thread_count(), graph.is_transitive(access.number)
+
+  spec var count = 0
+  for earlier in history.list(rivals) {
+    invariant 0 <= count <= listed.size and identical(_rest.remaining(), listed[count..])
+    invariant graph.thread_count() == (old graph).thread_count(), graph.is_transitive(access.number)
+    invariant is_clear(graph, access, listed)
+
+    prove count < listed.size and identical(earlier, listed[count])
+    spec count += 1
+    if earlier.thread == access.thread { continue }
+    spec before = graph
+    graph.add_edge(Edge { earlier, later: access })
+    proof edge_spreads(before, graph, Edge { earlier, later: access })
+  }
+}
+
+// Whether an access can follow its rivals without closing a cycle.
+spec fn is_clear<Note: Plain>(
+  graph: Graph<Note>,
+  access: Access<Note>,
+  rivals: [Access<Note>],
+) -> Bool {
+  every rival in rivals {
+    rival.thread == access.thread or not graph.covers(access.thread, rival)
+  }
 }

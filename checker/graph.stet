@@ -10,10 +10,12 @@
 
 import ./conflict { Access, Edge, Thread }
 
+part proofs/bits, proofs/links
+
 pub type ThreadCount = Int where 0 <= it <= 1 << 16
 
 // The start of a node that isn't there. It's later than any access.
-const absent = Int.max_value()
+pub const absent = Int.max_value()
 
 // How a node reaches another thread. `start` is the first access of the section where `edge` ends.
 // The edge begins in the node itself, or in a section that another of the node's links reaches.
@@ -29,8 +31,37 @@ pub type Graph<Note: Plain> {
   pub readonly node_count: Size = 0,
   pub readonly edge_count: Size = 0,
 }
+  claim @node_count == @nodes.count(node => node.start != absent)
+  claim @edge_count == @nodes.sum(node => node.links.size)
+  claim @nodes.size <= 1 << 16, @nodes.size <= 64 * @row_size <= 1 << 16
+  claim @bits_match_links(), @are_links_in_place()
+
+pub spec fn Graph.thread_count(self) -> Int { @nodes.size }
+
+// The number from which a thread's node takes in or reaches the accesses of `target`, or `absent`.
+pub spec fn Graph.reach(self, thread: Thread, target: Thread) -> Int {
+  if thread == target { @start(thread) } else { @link(thread, target)?.start else absent }
+}
+
+pub spec fn Graph.covers(self, thread: Thread, access: Access<Note>) -> Bool {
+  @reach(thread, access.thread) <= access.number
+}
+
+// A node reaches all that the nodes it leads to do, and nothing that starts after access `count`.
+pub spec fn Graph.is_transitive(self, count: Int) -> Bool {
+  count < absent and every thread: Thread, target: Thread {
+    if @reach(thread, target) != absent {
+      @reach(thread, target) <= count
+        and @start(thread) != absent
+        and every beyond: Thread { @reach(thread, beyond) <= @reach(target, beyond) }
+    }
+  }
+}
 
 pub fn Graph.new(threads: ThreadCount) -> Graph<Note> {
+  claim result.thread_count() == threads
+  claim every thread: Thread, target: Thread { result.reach(thread, target) == absent }
+
   row_size = threads.ceil_div(64)
   Graph {
     nodes: List.filled_by(threads, _ => Node<Note> {}),
@@ -42,6 +73,8 @@ pub fn Graph.new(threads: ThreadCount) -> Graph<Note> {
 // Adds a node for a thread's open section, which takes in its accesses from number `start` on.
 pub fn Graph.add_node(edit self, thread: Thread, start: Int) {
   require @nodes[thread].start == absent
+  proved require start < absent
+  claim @has_new_start(old self, thread, start)
 
   @nodes[thread].start = start
   @node_count += 1
@@ -49,6 +82,7 @@ pub fn Graph.add_node(edit self, thread: Thread, start: Int) {
 
 pub fn Graph.discard_node(edit self, thread: Thread) {
   require @nodes[thread].start != absent
+  claim @lacks_node(old self, thread)
 
   edit node = @nodes[thread]
   node.start = absent
@@ -56,6 +90,14 @@ pub fn Graph.discard_node(edit self, thread: Thread) {
   if node.links.is_empty() { return }
 
   for target, _ in node.links {
+    invariant @linked_from.size == old @linked_from.size
+    invariant every other: Thread, to: Thread {
+      if to < @nodes.size and other < 64 * @row_size {
+        is_marked(@linked_from, @row_size, to, other)
+          == if other == thread { _rest.has(to) } else { (old self).link(other, to) is not none }
+      }
+    }
+
     @linked_from[word_of(target, thread, @row_size)] &= ~bit_of(thread)
   }
 
@@ -65,25 +107,43 @@ pub fn Graph.discard_node(edit self, thread: Thread) {
 
 // Whether a path leads from a thread's node to the section of another thread's access.
 pub fn Graph.reaches(self, thread: Thread, access: Access<Note>) -> Bool {
+  claim if thread < @thread_count() and access.thread < @thread_count() and access.number < absent {
+    result == (thread != access.thread and @covers(thread, access))
+  }
+
   @has_link(thread, access.thread) and @nodes[thread].links[access.thread].start <= access.number
 }
 
 // Adds an edge between two threads, which ends at the newest access of the run. It mustn't close a
 // cycle, so ask `reaches` first.
 pub fn Graph.add_edge(edit self, edge: Edge<Note>) {
+  proved require @can_take(edge)
+  claim @has_taken(old self, edge)
+
   source = edge.earlier.thread
   target = edge.later.thread
 
   // A node that has a link to the target already reaches its newest section, and all beyond that.
+  proof linked_nodes_gain_nothing(self, edge)
   if @nodes[source].start <= edge.earlier.number and not @has_link(source, target) {
     @extend(source, edge)
   }
 
   for word in 0..@row_size {
-    var candidates =
-      @linked_from[Int(source) * @row_size + word] & ~@linked_from[Int(target) * @row_size + word]
+    invariant @is_partly_changed(old self, edge, word, 0xffff_ffff_ffff_ffff)
 
+    var candidates = @linked_to_only(source, target, word)
     while candidates != 0 {
+      invariant @is_partly_changed(old self, edge, word, candidates)
+      invariant every other: Thread {
+        if other / 64 == word and has_bit(candidates, other % 64) {
+          other != source and @link(other, target) is none and @link(other, source) is not none
+        }
+      }
+
+      invariant word * 64 + 63 < 1 << 16
+
+      proof lowest_bit_is_cleared(candidates)
       thread = Thread(word * 64 + candidates.trailing_zeros())
       candidates &= candidates - 1
       if @nodes[thread].links[source].start <= edge.earlier.number { @extend(thread, edge) }
@@ -117,9 +177,21 @@ pub fn Graph.cycle_closed_by(self, closing: Edge<Note>) -> List<Edge<Note>> {
 // one. An earlier access is in a finished section, and only finished ones lead to it. None of those
 // can get a new edge, so it will never be part of a cycle.
 pub fn Graph.horizons(self) -> List<Int> {
+  claim @are_horizons(result)
+
   var horizons = @nodes.map(node => node.start)
-  for node in @nodes {
-    for target, link in node.links { horizons[target] = min(horizons[target], link.start) }
+  for at, node in @nodes {
+    invariant @are_reaches(horizons), @is_below_nodes(horizons, at)
+
+    for target, link in node.links {
+      invariant @are_reaches(horizons), @is_below_nodes(horizons, at)
+      invariant every to: Thread {
+        _rest.has(to) or @link(Thread(at), to) is not some(it) or horizons[to] <= it.start
+      }
+
+      prove identical(@link(Thread(at), target), link) and @reach(Thread(at), target) == link.start
+      horizons[target] = min(horizons[target], link.start)
+    }
   }
 
   horizons
@@ -127,15 +199,53 @@ pub fn Graph.horizons(self) -> List<Int> {
 
 // Links a node to the section where a new edge ends, and to all that this section reaches.
 fn Graph.extend(edit self, thread: Thread, edge: Edge<Note>) {
+  proved require thread < @nodes.size, edge.later.thread < @nodes.size, edge.later.number < absent
+  proved require @reach(edge.later.thread, thread) == absent, thread != edge.later.thread
+  claim @differs_only_in_links_of(old self, thread)
+  claim every to: Thread {
+    identical(@link(thread, to), (old self).extended_link(thread, edge, to))
+  }
+
   target = edge.later.thread
+  spec links = @nodes[target].links
 
   // An access that's outside any section has no node, and is a section by itself.
   @offer(thread, Link { start: min(@nodes[target].start, edge.later.number), edge })
-  for at in 0..@nodes[target].links.size { @offer(thread, @nodes[target].links.value_at(at)) }
+  for at in 0..@nodes[target].links.size {
+    invariant @differs_only_in_links_of(old self, thread)
+    invariant identical(@link(thread, target), (old self).extended_link(thread, edge, target))
+    invariant every done in 0..at {
+      identical(
+        @link(thread, links.key_at(done)),
+        (old self).extended_link(thread, edge, links.key_at(done)),
+      )
+    }
+
+    invariant every to: Thread {
+      to == target
+        or (any done in 0..at { links.key_at(done) == to })
+        or identical(@link(thread, to), (old self).link(thread, to))
+    }
+
+    prove identical(@nodes[target].links, links)
+    prove identical((old self).link(target, links.key_at(at)), links.value_at(at))
+    prove links.value_at(at).edge.later.thread == links.key_at(at), links.key_at(at) != target
+    @offer(thread, @nodes[target].links.value_at(at))
+  }
 }
 
 // Gives a node a link, unless it already has one that arrives in that thread as early.
 fn Graph.offer(edit self, thread: Thread, link: Link<Note>) {
+  proved require thread < @nodes.size, @is_in_place(link, thread, link.edge.later.thread)
+  claim @differs_only_in_links_of(old self, thread)
+  claim every to: Thread {
+    known = (old self).link(thread, to)
+    identical(
+      @link(thread, to),
+      if to == link.edge.later.thread { earliest(known, link) } else { known },
+    )
+  }
+
   target = link.edge.later.thread
   if @has_link(thread, target) {
     edit known = @nodes[thread].links[target]
@@ -148,7 +258,24 @@ fn Graph.offer(edit self, thread: Thread, link: Link<Note>) {
 }
 
 fn Graph.has_link(self, thread: Thread, target: Thread) -> Bool {
+  claim if thread < @nodes.size and target < @nodes.size {
+    result == (@link(thread, target) is not none)
+  }
+
   (@linked_from[word_of(target, thread, @row_size)] & bit_of(thread)) != 0
+}
+
+// Returns one word of the bits for the nodes that have a link to `source` and none to `target`.
+fn Graph.linked_to_only(self, source: Thread, target: Thread, word: Int) -> u64 {
+  proved require source < @nodes.size, target < @nodes.size, 0 <= word < @row_size
+  claim every thread: Thread {
+    if thread / 64 == word {
+      has_bit(result, thread % 64)
+        == (@link(thread, source) is not none and @link(thread, target) is none)
+    }
+  }
+
+  @linked_from[Int(source) * @row_size + word] & ~@linked_from[Int(target) * @row_size + word]
 }
 
 fn word_of(row: Thread, column: Thread, row_size: Size) -> Int {
