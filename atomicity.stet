@@ -14,6 +14,9 @@ import ./machine/compiler
 import ./machine/machine
 import ./machine/runner { Runner }
 import ./machine/search
+import ./checker/recording
+
+pub type Recording<Note> = recording.Recording<Note>
 
 pub type Checker<Note: Plain> = checker.Checker<Note>
 pub type Footprint = checker.Footprint

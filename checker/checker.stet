@@ -1,8 +1,11 @@
 // Watches a run's accesses as they happen, and reports each one that closes a cycle of conflicts.
 
-import ./conflict { Access, Edge, Kind, Thread, Violation }
-import ./graph { Graph, ThreadCount, absent, edge_spreads }
+import ./conflict { Access, Edge, Kind, Thread, Violation, is_cycle, shares_data }
+import ./graph { Graph, ThreadCount, absent, edge_is_real, edge_spreads, is_real_until }
 import ./history { History, Rivals }
+import ./recording { Recording, stays_valid }
+
+part proofs/agreement
 
 // The fewest accesses between compactions. This many still fit in a core's cache.
 const batch_size = 2048
@@ -22,14 +25,44 @@ pub type Checker<Note: Plain> {
   history: History<Note>,
   next_compaction: Size = batch_size,  // The size of the history at which it's compacted.
   pub readonly access_count: Size = 0,
+  pub readonly run: ProofOnly<Recording<Note>> = proof_only(Recording<Note> {}),
 }
-  claim @graph.thread_count() == @threads.size, @graph.is_transitive(@access_count)
+  claim @access_count == @run.accesses.size, @graph.agrees_with(@run)
+  claim are_nodes_open(@threads, @graph, @run)
   claim every past: Access<Note> {
-    if @history.has(past) { past.number <= @access_count and past.thread < @threads.size }
+    if @history.has(past) { @run.has(past) }
   }
+
+// Whether a call has added just this access to the run. If it answers with a violation, this access
+// closes it, and each of its edges names two accesses of the run, exactly as they were made.
+pub spec fn Checker.has_recorded(
+  self,
+  before: Checker<Note>,
+  thread: Thread,
+  kind: Kind,
+  address: u64,
+  note: Note,
+  answer: Violation<Note>?,
+) -> Bool {
+  was = before.threads.get(thread) else return false
+  number = before.access_count + 1
+  access = Access { number, section: was.section else number, address, thread, kind, note }
+  identical(@run.accesses, before.run.accesses + [access])
+    and @run.are_flagged == before.run.are_flagged + [answer is not none]
+    and @threads == before.threads.with_item_at(
+      thread,
+      if was.depth == 0 { was } else { Watched { ..was, section: access.section } },
+    )
+    and if answer is some(violation) {
+      @run.has_all(violation.edges) and identical(violation.closing_access(), access)
+    }
+}
 
 // Returns a checker for threads that are numbered from 0 up to `threads - 1`.
 pub fn Checker.new(threads: ThreadCount) -> Checker<Note> {
+  claim result.run.accesses.size == 0, result.threads.size == threads
+  claim every watched in result.threads { watched == Watched {} }
+
   Checker {
     threads: List.filled(threads, Watched {}),
     graph: Graph.new(threads),
@@ -49,11 +82,22 @@ pub fn Checker.is_in_section(self, thread: Thread) -> Bool {
 pub fn Checker.begin(edit self, thread: Thread) {
   require thread < @thread_count()
 
+  spec was = (old @threads)[thread]
+  claim @threads == (old @threads).with_item_at(thread, Watched { ..was, depth: was.depth + 1 })
+  claim identical(@run, old @run)
+
   @threads[thread].depth += 1
 }
 
 pub fn Checker.end(edit self, thread: Thread) {
   require thread < @thread_count(), @is_in_section(thread)
+
+  spec was = (old @threads)[thread]
+  claim @threads == (old @threads).with_item_at(
+    thread,
+    if was.depth == 1 { Watched {} } else { Watched { ..was, depth: was.depth - 1 } },
+  )
+  claim identical(@run, old @run)
 
   edit watched = @threads[thread]
   watched.depth -= 1
@@ -63,6 +107,7 @@ pub fn Checker.end(edit self, thread: Thread) {
 // Records a read, and returns the cycle that it closes, if any.
 pub fn Checker.read(edit self, thread: Thread, address: u64, note: Note) -> Violation<Note>? {
   require thread < @thread_count()
+  claim @has_recorded(old self, thread, :read, address, note, result)
 
   @record(thread, :read, address, note)
 }
@@ -70,6 +115,7 @@ pub fn Checker.read(edit self, thread: Thread, address: u64, note: Note) -> Viol
 // Records a write, and returns the cycle that it closes, if any.
 pub fn Checker.write(edit self, thread: Thread, address: u64, note: Note) -> Violation<Note>? {
   require thread < @thread_count()
+  claim @has_recorded(old self, thread, :write, address, note, result)
 
   @record(thread, :write, address, note)
 }
@@ -81,6 +127,8 @@ pub fn Checker.footprint(self) -> Footprint {
 // Forgets the accesses that can no longer be part of a cycle. The checker does this by itself from
 // time to time, and it makes no difference to any report.
 pub fn Checker.compact(edit self) {
+  claim @threads == old @threads, identical(@run, old @run)
+
   @history.compact(@graph.horizons())
 
   // Waiting for as many accesses as there are things to look at keeps the cost of each constant.
@@ -95,6 +143,9 @@ fn Checker.record(
   address: u64,
   note: Note,
 ) -> Violation<Note>? {
+  proved require thread < @threads.size
+  claim @has_recorded(old self, thread, kind, address, note, result)
+
   if @history.size() >= @next_compaction { @compact() }
 
   @access_count += 1
@@ -105,14 +156,17 @@ fn Checker.record(
 
   access = Access { number, section: watched.section else number, address, thread, kind, note }
   rivals = @history.add(access)
-  violation = find_cycle(@graph, @history, access, rivals)
+  violation = find_cycle(@graph, @history, access, rivals, @run)
 
   // The section is cut in two here. That lets the graph take this access's edges without getting a
   // cycle, so no conflict is lost, and a later report is always about a new break.
   if violation is not none { @graph.discard_node(thread) }
   if violation is not none or is_first { @graph.add_node(thread, number) }
 
-  add_edges(edit @graph, @history, access, rivals)
+  spec part = min(@graph.start(thread), number)
+  proof stays_valid(@run, access, violation is not none, part)
+  @run = proof_only(@run.followed_by(access, violation is not none, part))
+  add_edges(edit @graph, @history, access, rivals, @run)
   violation
 }
 
@@ -121,17 +175,17 @@ fn find_cycle<Note: Plain>(
   history: History<Note>,
   access: Access<Note>,
   rivals: Rivals,
+  run: ProofOnly<Recording<Note>>,
 ) -> Violation<Note>? {
-  proved require access.thread < graph.thread_count()
-  proved require every rival in history.listed(rivals) {
-    rival.thread < graph.thread_count() and rival.number < absent
-  }
-
-  claim (result is none) == is_clear(graph, access, history.listed(rivals))
+  spec listed = history.listed(rivals)
+  proved require graph.agrees_with(run), graph.is_next(run, access), are_rivals(run, access, listed)
+  claim (result is none) == is_clear(graph, access, listed)
+  claim if result is some(violation) { is_real_until(run, violation.edges, access) }
 
   for earlier in history.list(rivals) {
     if graph.reaches(access.thread, earlier) {
-      edges = graph.cycle_closed_by(Edge { earlier, later: access })
+      edges = graph.cycle_closed_by(Edge { earlier, later: access }, run)
+      prove is_cycle(edges)
       return Violation.of(edges) else panic("the graph's links always lead back to their node")
     }
   }
@@ -144,21 +198,19 @@ fn add_edges<Note: Plain>(
   history: History<Note>,
   access: Access<Note>,
   rivals: Rivals,
+  run: ProofOnly<Recording<Note>>,
 ) {
   spec listed = history.listed(rivals)
-  proved require access.thread < graph.thread_count(), graph.is_transitive(access.number)
-  proved require every rival in listed {
-    rival.thread < graph.thread_count() and rival.number < access.number
-  }
-
-  proved require is_clear(graph, access, listed)
-  claim graph.thread_count() == (old graph).thread_count(), graph.is_transitive(access.number)
+  proved require graph.agrees_with(run), graph.is_newest(run, access)
+  proved require are_rivals(run, access, listed), is_clear(graph, access, listed)
+  claim graph.agrees_with(run), graph.has_same_nodes(old graph)
 
   spec var count = 0
   for earlier in history.list(rivals) {
     invariant 0 <= count <= listed.size and identical(_rest.remaining(), listed[count..])
-    invariant graph.thread_count() == (old graph).thread_count(), graph.is_transitive(access.number)
-    invariant is_clear(graph, access, listed)
+    invariant graph.agrees_with(run),
+      graph.has_same_nodes(old graph),
+      is_clear(graph, access, listed)
 
     prove count < listed.size and identical(earlier, listed[count])
     spec count += 1
@@ -166,16 +218,6 @@ fn add_edges<Note: Plain>(
     spec before = graph
     graph.add_edge(Edge { earlier, later: access })
     proof edge_spreads(before, graph, Edge { earlier, later: access })
-  }
-}
-
-// Whether an access can follow its rivals without closing a cycle.
-spec fn is_clear<Note: Plain>(
-  graph: Graph<Note>,
-  access: Access<Note>,
-  rivals: [Access<Note>],
-) -> Bool {
-  every rival in rivals {
-    rival.thread == access.thread or not graph.covers(access.thread, rival)
+    proof edge_is_real(before, graph, run, Edge { earlier, later: access })
   }
 }

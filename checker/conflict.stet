@@ -68,11 +68,11 @@ spec fn following(at: Int, size: Int) -> Int {
   if at == size - 1 { 0 } else { at + 1 }
 }
 
-spec fn leads_to<Note: Plain>(edge: Edge<Note>, next: Edge<Note>) -> Bool {
+pub spec fn leads_to<Note: Plain>(edge: Edge<Note>, next: Edge<Note>) -> Bool {
   must_precede(edge.earlier, edge.later) and edge.later.section == next.earlier.section
 }
 
-spec fn is_cycle<Note: Plain>(edges: [Edge<Note>]) -> Bool {
+pub spec fn is_cycle<Note: Plain>(edges: [Edge<Note>]) -> Bool {
   edges.size > 0
     and every at in 0..edges.size { leads_to(edges[at], edges[following(at, edges.size)]) }
 }

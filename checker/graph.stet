@@ -8,9 +8,10 @@
 // sections follow one another, so a node that reaches one of them reaches all the later ones too.
 // It therefore needs only one edge for each thread: the one into the earliest section there.
 
-import ./conflict { Access, Edge, Thread }
+import ./conflict { Access, Edge, Thread, is_cycle, leads_to, must_precede, shares_data }
+import ./recording { Recording }
 
-part proofs/bits, proofs/links
+part proofs/bits, proofs/links, proofs/paths
 
 pub type ThreadCount = Int where 0 <= it <= 1 << 16
 
@@ -152,12 +153,22 @@ pub fn Graph.add_edge(edit self, edge: Edge<Note>) {
 }
 
 // Returns the cycle that an edge would close, which begins in the section where that edge ends.
-pub fn Graph.cycle_closed_by(self, closing: Edge<Note>) -> List<Edge<Note>> {
+pub fn Graph.cycle_closed_by(
+  self,
+  closing: Edge<Note>,
+  run: ProofOnly<Recording<Note>>,
+) -> List<Edge<Note>> {
   require @reaches(closing.later.thread, closing.earlier)
+  proved require @agrees_with(run), @can_close(run, closing)
+  claim is_cycle(result), is_real_until(run, result, closing.later)
 
   thread = closing.later.thread
   var edges: List<Edge<Note>> = [closing], departure = closing.earlier
   while departure.thread != thread {
+    invariant run.has(departure) and @covers(thread, departure)
+    invariant leads_back(run, edges, closing, departure)
+
+    proof link_leads_to(self, run, thread, departure)
     arrival = @nodes[thread].links[departure.thread].edge
 
     // A path can enter a thread in one section, and leave it from a later one.
@@ -169,6 +180,7 @@ pub fn Graph.cycle_closed_by(self, closing: Edge<Note>) -> List<Edge<Note>> {
     departure = arrival.earlier
   }
 
+  proof closes_cycle(self, run, edges, closing, departure)
   edges.reverse()
   edges
 }

@@ -4,6 +4,10 @@ fn write(thread: Thread, number: Int, section: Int) -> Access<Int> {
   Access { number, section, address: 0, thread, kind: :write, note: 0 }
 }
 
+fn cycle_in(graph: Graph<Int>, closing: Edge<Int>) -> List<Edge<Int>> {
+  graph.cycle_closed_by(closing, proof_only(Recording<Int> {}))
+}
+
 fn numbers(edges: [Edge<Int>]) -> List<(Int, Int)> {
   edges.map(edge => (edge.earlier.number, edge.later.number))
 }
@@ -38,7 +42,7 @@ test "a path through a discarded node is still found, whichever edge came first"
   graph.discard_node(b)
   expect graph.node_count == 1 and graph.edge_count == 2
 
-  cycle = graph.cycle_closed_by(Edge { earlier: write(c, 5, 5), later: write(a, 6, 1) })
+  cycle = cycle_in(graph, Edge { earlier: write(c, 5, 5), later: write(a, 6, 1) })
   expect cycle.map(edge => edge.later.thread) == [b, c, c, a]
   expect Violation.of(cycle) is not none
 }
@@ -52,7 +56,7 @@ test "a link is replaced by one that arrives earlier" {
   expect not graph.reaches(0, write(2, 3, 3))
 
   graph.add_edge(Edge { earlier: write(0, 1, 1), later: write(1, 5, 2) })
-  cycle = graph.cycle_closed_by(Edge { earlier: write(2, 3, 3), later: write(0, 6, 1) })
+  cycle = cycle_in(graph, Edge { earlier: write(2, 3, 3), later: write(0, 6, 1) })
   expect numbers(cycle) == [(1, 5), (2, 3), (3, 6)]
 }
 

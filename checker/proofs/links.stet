@@ -41,7 +41,7 @@ pub spec fn Graph.lacks_node(self, before: Graph<Note>, thread: Thread) -> Bool 
     }
 }
 
-spec fn Graph.has_same_nodes(self, before: Graph<Note>) -> Bool {
+pub spec fn Graph.has_same_nodes(self, before: Graph<Note>) -> Bool {
   @nodes.size == before.nodes.size
     and every thread: Thread { @start(thread) == before.start(thread) }
 }

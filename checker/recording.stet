@@ -1,0 +1,106 @@
+// All that a checker has been told and has answered. Only proofs keep this, so it costs nothing and
+// forgets nothing.
+
+import ./conflict { Access, Edge, Thread }
+
+// A report cuts its section in two. `parts` has the first access of the part that each one is in.
+pub spec data Recording<Note: Plain> {
+  accesses: List<Access<Note>> = [],
+  are_flagged: List<Bool> = [],
+  parts: List<Int> = [],
+}
+
+pub spec fn Recording.has(self, access: Access<Note>) -> Bool {
+  1 <= access.number <= @accesses.size and identical(@accesses[access.number - 1], access)
+}
+
+pub spec fn Recording.part(self, access: Access<Note>) -> Int {
+  @parts.get(access.number - 1) else 0
+}
+
+pub spec fn Recording.is_by(self, number: Int, thread: Thread) -> Bool {
+  @accesses.get(number - 1) is some(access) and access.thread == thread
+}
+
+pub spec fn Recording.followed_by(
+  self,
+  access: Access<Note>,
+  is_flagged: Bool,
+  part: Int,
+) -> Recording<Note> {
+  Recording {
+    accesses: @accesses + [access],
+    are_flagged: @are_flagged + [is_flagged],
+    parts: @parts + [part],
+  }
+}
+
+// Whether a violation names only accesses that were made, just as they were made.
+pub spec fn Recording.has_all(self, edges: [Edge<Note>]) -> Bool {
+  every edge in edges { @has(edge.earlier) and @has(edge.later) }
+}
+
+// A thread's sections follow one another, and so do their parts.
+pub spec fn Recording.is_valid(self) -> Bool {
+  @are_flagged.size == @accesses.size
+    and @parts.size == @accesses.size
+    and (every at, access in @accesses { access.number == at + 1 })
+    and (every access: Access<Note> {
+      if @has(access) { @is_placed(access) }
+    })
+    and every a: Access<Note>, b: Access<Note> {
+      if @has(a) and @has(b) and a.thread == b.thread and a.number < b.number { @may_follow(a, b) }
+    }
+}
+
+spec fn Recording.is_placed(self, access: Access<Note>) -> Bool {
+  part = @part(access)
+  access.section <= part <= access.number
+    and @is_by(access.section, access.thread)
+    and @is_by(part, access.thread)
+    and @accesses[part - 1].section == access.section
+    and (part == access.section or @are_flagged.get(part - 1) == true)
+}
+
+spec fn Recording.may_follow(self, a: Access<Note>, b: Access<Note>) -> Bool {
+  (a.section == b.section or a.number < b.section) and (@part(a) == @part(b) or a.number < @part(b))
+}
+
+// Whether the next access can go in a part that starts with it, or that is its thread's last.
+pub spec fn Recording.can_add(self, access: Access<Note>, is_flagged: Bool, part: Int) -> Bool {
+  access.number == @accesses.size + 1
+    and if access.section == access.number {
+      part == access.number
+    } else {
+      any start: Int {
+        @is_last_part(access.thread, start, access.section)
+          and part == if is_flagged { access.number } else { start }
+      }
+    }
+}
+
+pub spec fn Recording.is_last_part(self, thread: Thread, part: Int, section: Int) -> Bool {
+  @is_by(part, thread) and every access: Access<Note> {
+    if @has(access) and access.thread == thread and access.number >= part {
+      @part(access) == part and access.section == section
+    }
+  }
+}
+
+pub proof fn stays_valid<Note: Plain>(
+  run: Recording<Note>,
+  access: Access<Note>,
+  is_flagged: Bool,
+  part: Int,
+) {
+  require run.is_valid(), run.can_add(access, is_flagged, part)
+
+  spec next = run.followed_by(access, is_flagged, part)
+  claim next.is_valid(),
+    next.is_last_part(access.thread, part, access.section),
+    next.part(access) == part
+  claim every past: Access<Note> { next.has(past) == (run.has(past) or identical(past, access)) }
+  claim every past: Access<Note> {
+    if run.has(past) { next.part(past) == run.part(past) }
+  }
+}
