@@ -16,6 +16,8 @@ import ./machine/runner { Runner }
 import ./machine/search
 import ./checker/recording
 
+pub type Order = conflict.Order
+
 pub type Recording<Note> = recording.Recording<Note>
 
 pub type Checker<Note: Plain> = checker.Checker<Note>

@@ -3,7 +3,7 @@
 import ./conflict { Access, Edge, Kind, Thread, Violation, is_cycle, shares_data }
 import ./graph { Graph, ThreadCount, absent, edge_is_real, edge_spreads, is_real_until }
 import ./history { History, Rivals }
-import ./recording { Recording, stays_valid }
+import ./recording { Recording, stays_unordered, stays_valid }
 
 part proofs/agreement
 
@@ -27,6 +27,9 @@ pub type Checker<Note: Plain> {
   pub readonly access_count: Size = 0,
   pub readonly run: ProofOnly<Recording<Note>> = proof_only(Recording<Note> {}),
 }
+  // There are no false alarms.
+  claim if @run.is_flagged() { not @run.has_serial_order() }
+
   claim @access_count == @run.accesses.size, @graph.agrees_with(@run)
   claim are_nodes_open(@threads, @graph, @run)
   claim every past: Access<Note> {
@@ -164,8 +167,10 @@ fn Checker.record(
   if violation is not none or is_first { @graph.add_node(thread, number) }
 
   spec part = min(@graph.start(thread), number)
+  spec next = @run.followed_by(access, violation is not none, part)
   proof stays_valid(@run, access, violation is not none, part)
-  @run = proof_only(@run.followed_by(access, violation is not none, part))
+  proof stays_unordered(@run, next, violation)
+  @run = proof_only(next)
   add_edges(edit @graph, @history, access, rivals, @run)
   violation
 }

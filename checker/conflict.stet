@@ -77,30 +77,32 @@ pub spec fn is_cycle<Note: Plain>(edges: [Edge<Note>]) -> Bool {
     and every at in 0..edges.size { leads_to(edges[at], edges[following(at, edges.size)]) }
 }
 
-// A serial order gives each section a position. One that's left out has no place in it.
-spec fn keeps<Note: Plain>(order: Map<Int, Int>, edge: Edge<Note>) -> Bool {
-  order.get(edge.earlier.section) is some(first)
-    and order.get(edge.later.section) is some(second)
-    and first < second
+// A serial order gives each section a position, at the index of the section's first access.
+pub spec data Order { positions: List<Int> = [] }
+
+pub spec fn Order.position(self, section: Int) -> Int { @positions.get(section - 1) else 0 }
+
+pub spec fn Order.keeps<Note: Plain>(self, a: Access<Note>, b: Access<Note>) -> Bool {
+  @position(a.section) < @position(b.section)
 }
 
-// A violation is never a false alarm: whatever serial order is tried, it breaks a conflict between
-// two of the accesses that the violation names.
-pub proof fn no_serial_order(violation: Violation<Int>, order: Map<Int, Int>) {
+// Whatever serial order is tried, it breaks a conflict between two of the accesses that a violation
+// names.
+pub proof fn no_serial_order<Note: Plain>(violation: Violation<Note>, order: Order) {
   claim any edge in violation.edges {
-    must_precede(edge.earlier, edge.later) and not keeps(order, edge)
+    must_precede(edge.earlier, edge.later) and not order.keeps(edge.earlier, edge.later)
   }
 
-  if every edge in violation.edges { keeps(order, edge) } {
+  if every edge in violation.edges { order.keeps(edge.earlier, edge.later) } {
     positions_rise(violation.edges, order, violation.edges.size - 1)
   }
 }
 
-proof fn positions_rise(edges: [Edge<Int>], order: Map<Int, Int>, at: Int) {
+proof fn positions_rise<Note: Plain>(edges: [Edge<Note>], order: Order, at: Int) {
   require is_cycle(edges), 0 <= at < edges.size
-  require every edge in edges { keeps(order, edge) }
+  require every edge in edges { order.keeps(edge.earlier, edge.later) }
 
-  claim order[edges[0].earlier.section] < order[edges[at].later.section]
+  claim order.keeps(edges[0].earlier, edges[at].later)
 
   if at > 0 { positions_rise(edges, order, at - 1) }
 }

@@ -1,7 +1,7 @@
 // All that a checker has been told and has answered. Only proofs keep this, so it costs nothing and
 // forgets nothing.
 
-import ./conflict { Access, Edge, Thread }
+import ./conflict { Access, Edge, Order, Thread, Violation, must_precede, no_serial_order }
 
 // A report cuts its section in two. `parts` has the first access of the part that each one is in.
 pub spec data Recording<Note: Plain> {
@@ -12,6 +12,21 @@ pub spec data Recording<Note: Plain> {
 
 pub spec fn Recording.has(self, access: Access<Note>) -> Bool {
   1 <= access.number <= @accesses.size and identical(@accesses[access.number - 1], access)
+}
+
+pub spec fn Recording.is_flagged(self) -> Bool { @are_flagged.has(true) }
+
+pub spec fn Recording.is_kept_by(self, order: Order) -> Bool {
+  every a: Access<Note>, b: Access<Note> {
+    if @has(a) and @has(b) and must_precede(a, b) { order.keeps(a, b) }
+  }
+}
+
+// Whether the run's sections can be put in a serial order that preserves every conflict.
+pub spec fn Recording.has_serial_order(self) -> Bool {
+  opaque
+
+  any order: Order { @is_kept_by(order) }
 }
 
 pub spec fn Recording.part(self, access: Access<Note>) -> Int {
@@ -102,5 +117,23 @@ pub proof fn stays_valid<Note: Plain>(
   claim every past: Access<Note> { next.has(past) == (run.has(past) or identical(past, access)) }
   claim every past: Access<Note> {
     if run.has(past) { next.part(past) == run.part(past) }
+  }
+}
+
+// A run has no serial order once it has all of a violation's accesses, whatever follows them.
+pub proof fn stays_unordered<Note: Plain>(
+  run: Recording<Note>,
+  next: Recording<Note>,
+  answer: Violation<Note>?,
+) {
+  require every access: Access<Note> {
+    if run.has(access) { next.has(access) }
+  }
+
+  require if answer is some(violation) { next.has_all(violation.edges) }
+  claim if answer is not none or not run.has_serial_order() { not next.has_serial_order() }
+
+  if answer is some(violation) {
+    prove every order: Order { not next.is_kept_by(order) } by { no_serial_order(violation, order) }
   }
 }
