@@ -1,11 +1,11 @@
 // Watches a run's accesses as they happen, and reports each one that closes a cycle of conflicts.
 
-import ./conflict { Access, Edge, Kind, Thread, Violation, is_cycle, shares_data }
+import ./conflict { Access, Edge, Kind, Thread, Violation, is_cycle, shares_data, stands_for }
 import ./graph { Graph, ThreadCount, absent, edge_is_real, edge_spreads, is_real_until }
 import ./history { History, Rivals }
 import ./recording { Recording, stays_unordered, stays_valid }
 
-part proofs/agreement
+part proofs/agreement, proofs/forgetting
 
 // The fewest accesses between compactions. This many still fit in a core's cache.
 const batch_size = 2048
@@ -29,6 +29,9 @@ pub type Checker<Note: Plain> {
 }
   // There are no false alarms.
   claim if @run.is_flagged() { not @run.has_serial_order() }
+
+  // Discarding nodes and forgetting accesses loses nothing that an open section leads to.
+  claim follows_conflicts(@graph, @run), remembers(@history, @graph, @run)
 
   claim @access_count == @run.accesses.size, @graph.agrees_with(@run)
   claim are_nodes_open(@threads, @graph, @run)
@@ -132,7 +135,9 @@ pub fn Checker.footprint(self) -> Footprint {
 pub fn Checker.compact(edit self) {
   claim @threads == old @threads, identical(@run, old @run)
 
-  @history.compact(@graph.horizons())
+  horizons = @graph.horizons()
+  @history.compact(horizons)
+  proof compacting_hides_nothing(old @history, @history, @graph, @run, horizons)
 
   // Waiting for as many accesses as there are things to look at keeps the cost of each constant.
   work = @history.size() + @graph.edge_count + @threads.size
@@ -158,7 +163,10 @@ fn Checker.record(
   if is_first { watched.section = number }
 
   access = Access { number, section: watched.section else number, address, thread, kind, note }
+  spec remembered = @history
   rivals = @history.add(access)
+  spec listed = @history.listed(rivals)
+  proof rivals_are_enough(remembered, @graph, @run, access, listed)
   violation = find_cycle(@graph, @history, access, rivals, @run)
 
   // The section is cut in two here. That lets the graph take this access's edges without getting a
@@ -166,12 +174,18 @@ fn Checker.record(
   if violation is not none { @graph.discard_node(thread) }
   if violation is not none or is_first { @graph.add_node(thread, number) }
 
+  prove follows_conflicts(@graph, @run),
+    remembers(remembered, @graph, @run),
+    has_every_rival(@graph, @run, access, listed)
+  spec (graph, run) = (@graph, @run)
   spec part = min(@graph.start(thread), number)
   spec next = @run.followed_by(access, violation is not none, part)
   proof stays_valid(@run, access, violation is not none, part)
   proof stays_unordered(@run, next, violation)
   @run = proof_only(next)
   add_edges(edit @graph, @history, access, rivals, @run)
+  proof edges_hide_nothing(graph, @graph, run, @run, access, listed)
+  proof heirs_remain(graph, @graph, run, @run, access, remembered, @history)
   violation
 }
 
@@ -209,6 +223,7 @@ fn add_edges<Note: Plain>(
   proved require graph.agrees_with(run), graph.is_newest(run, access)
   proved require are_rivals(run, access, listed), is_clear(graph, access, listed)
   claim graph.agrees_with(run), graph.has_same_nodes(old graph)
+  claim has_spread(old graph, graph, access), leads_on(old graph, graph, access, listed)
 
   spec var count = 0
   for earlier in history.list(rivals) {
@@ -216,6 +231,8 @@ fn add_edges<Note: Plain>(
     invariant graph.agrees_with(run),
       graph.has_same_nodes(old graph),
       is_clear(graph, access, listed)
+    invariant has_spread(old graph, graph, access),
+      leads_on(old graph, graph, access, listed[..count])
 
     prove count < listed.size and identical(earlier, listed[count])
     spec count += 1

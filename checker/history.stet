@@ -33,6 +33,26 @@ pub spec fn History.listed(self, rivals: Rivals) -> [Access<Note>] { walk(@entri
 // history next changes.
 pub type Rivals { first: Position }
 
+// Whether each access that conflicts with a new one has one of these to stand for it.
+pub spec fn History.has_heirs_in(self, rivals: [Access<Note>], access: Access<Note>) -> Bool {
+  every past: Access<Note> {
+    if @has(past) and shares_data(past, access) {
+      any rival in rivals { stands_for(rival, past) }
+    }
+  }
+}
+
+// Whether each access has an heir that's kept, or that's before its own thread's horizon.
+pub spec fn History.keeps_heirs(self, before: History<Note>, horizons: [Int]) -> Bool {
+  every past: Access<Note> {
+    if before.has(past) {
+      any heir: Access<Note> {
+        before.has(heir) and stands_for(heir, past) and (@has(heir) or is_before(heir, horizons))
+      }
+    }
+  }
+}
+
 pub fn History.new() -> History<Note> {
   claim result.size() == 0
 
@@ -52,13 +72,8 @@ pub fn History.add(edit self, access: Access<Note>) -> Rivals {
     @has(past) == ((old self).has(past) or identical(past, access))
   }
 
-  // Each rival conflicts with the access, and each access that does has a rival to stand for it.
   claim every rival in @listed(result) { (old self).has(rival) and shares_data(rival, access) }
-  claim every past: Access<Note> {
-    if (old self).has(past) and shares_data(past, access) {
-      any rival in @listed(result) { stands_for(rival, past) }
-    }
-  }
+  claim (old self).has_heirs_in(@listed(result), access)
 
   edit latest = @latest.get_or_insert(access.address, Latest {})
   first = if access.kind is :write { latest.access } else { latest.write }
@@ -80,16 +95,7 @@ pub fn History.list(self, rivals: Rivals) -> Walk<Note> {
 // Keeps only the accesses that could still be rivals, and that aren't before their thread's
 // horizon.
 pub fn History.compact(edit self, horizons: [Int]) {
-  // An access is only dropped for an heir that's kept, or that's before its own thread's horizon.
-  claim every past: Access<Note> {
-    if (old self).has(past) {
-      any heir: Access<Note> {
-        (old self).has(heir)
-          and stands_for(heir, past)
-          and (@has(heir) or is_before(heir, horizons))
-      }
-    }
-  }
+  claim @keeps_heirs(old self, horizons)
 
   // Nothing needless is kept, so an address has at most a write and one read for each thread.
   claim every past: Access<Note> {

@@ -102,6 +102,15 @@ pub spec fn Recording.is_last_part(self, thread: Thread, part: Int, section: Int
   }
 }
 
+pub spec fn Recording.adds(self, access: Access<Note>, before: Recording<Note>) -> Bool {
+  access.number == @accesses.size
+    and @accesses.size == before.accesses.size + 1
+    and every past: Access<Note> {
+      @has(past) == (before.has(past) or identical(past, access))
+        and if before.has(past) { @part(past) == before.part(past) }
+    }
+}
+
 pub proof fn stays_valid<Note: Plain>(
   run: Recording<Note>,
   access: Access<Note>,
@@ -114,10 +123,7 @@ pub proof fn stays_valid<Note: Plain>(
   claim next.is_valid(),
     next.is_last_part(access.thread, part, access.section),
     next.part(access) == part
-  claim every past: Access<Note> { next.has(past) == (run.has(past) or identical(past, access)) }
-  claim every past: Access<Note> {
-    if run.has(past) { next.part(past) == run.part(past) }
-  }
+  claim next.adds(access, run)
 }
 
 // A run has no serial order once it has all of a violation's accesses, whatever follows them.
