@@ -1,11 +1,16 @@
 // Watches a run's accesses as they happen, and reports each one that closes a cycle of conflicts.
 
-import ./conflict { Access, Edge, Kind, Thread, Violation, is_cycle, shares_data, stands_for }
-import ./graph { Graph, ThreadCount, absent, edge_is_real, edge_spreads, is_real_until }
+import ./conflict {
+  Access, Edge, Kind, Order, Thread, Violation, is_cycle, shares_data, stands_for,
+}
+import ./graph {
+  Graph, ThreadCount, absent, covered_comes_after, parts_are_whole, edge_is_real, edge_spreads,
+  is_real_until,
+}
 import ./history { History, Rivals }
-import ./recording { Recording, stays_unordered, stays_valid }
+import ./recording { Recording, is_ordered_until_flagged, stays_unordered, stays_valid }
 
-part proofs/agreement, proofs/forgetting
+part proofs/agreement, proofs/forgetting, proofs/order
 
 // The fewest accesses between compactions. This many still fit in a core's cache.
 const batch_size = 2048
@@ -27,8 +32,12 @@ pub type Checker<Note: Plain> {
   pub readonly access_count: Size = 0,
   pub readonly run: ProofOnly<Recording<Note>> = proof_only(Recording<Note> {}),
 }
-  // There are no false alarms.
-  claim if @run.is_flagged() { not @run.has_serial_order() }
+  // There are no false alarms, and nothing is missed. This holds after every call, so the first
+  // report comes at the very access that leaves the run with no serial order.
+  claim @run.is_flagged() == not @run.has_serial_order()
+
+  // Nor is anything missed after that. Cutting each section at its reports leaves a serial order.
+  claim @run.are_parts_kept_by(@run.order)
 
   // Discarding nodes and forgetting accesses loses nothing that an open section leads to.
   claim follows_conflicts(@graph, @run), remembers(@history, @graph, @run)
@@ -69,6 +78,7 @@ pub fn Checker.new(threads: ThreadCount) -> Checker<Note> {
   claim result.run.accesses.size == 0, result.threads.size == threads
   claim every watched in result.threads { watched == Watched {} }
 
+  proof is_ordered_until_flagged(Recording<Note> {})
   Checker {
     threads: List.filled(threads, Watched {}),
     graph: Graph.new(threads),
@@ -179,9 +189,12 @@ fn Checker.record(
     has_every_rival(@graph, @run, access, listed)
   spec (graph, run) = (@graph, @run)
   spec part = min(@graph.start(thread), number)
-  spec next = @run.followed_by(access, violation is not none, part)
-  proof stays_valid(@run, access, violation is not none, part)
+  spec order = moved_to_end(run, graph, thread)
+  spec next = @run.followed_by(access, violation is not none, part, order)
+  proof stays_valid(@run, access, violation is not none, part, order)
   proof stays_unordered(@run, next, violation)
+  proof stays_ordered(graph, run, next, access, listed)
+  proof is_ordered_until_flagged(next)
   @run = proof_only(next)
   add_edges(edit @graph, @history, access, rivals, @run)
   proof edges_hide_nothing(graph, @graph, run, @run, access, listed)
@@ -198,6 +211,7 @@ fn find_cycle<Note: Plain>(
 ) -> Violation<Note>? {
   spec listed = history.listed(rivals)
   proved require graph.agrees_with(run), graph.is_next(run, access), are_rivals(run, access, listed)
+  proved require run.are_parts_kept_by(run.order)
   claim (result is none) == is_clear(graph, access, listed)
   claim if result is some(violation) { is_real_until(run, violation.edges, access) }
 

@@ -8,7 +8,7 @@
 // sections follow one another, so a node that reaches one of them reaches all the later ones too.
 // It therefore needs only one edge for each thread: the one into the earliest section there.
 
-import ./conflict { Access, Edge, Thread, is_cycle, leads_to, must_precede, shares_data }
+import ./conflict { Access, Edge, Order, Thread, is_cycle, leads_to, must_precede, shares_data }
 import ./recording { Recording }
 
 part proofs/bits, proofs/links, proofs/paths
@@ -159,7 +159,8 @@ pub fn Graph.cycle_closed_by(
   run: ProofOnly<Recording<Note>>,
 ) -> List<Edge<Note>> {
   require @reaches(closing.later.thread, closing.earlier)
-  proved require @agrees_with(run), @can_close(run, closing)
+  proved require @agrees_with(run), @can_close(run, closing), run.are_parts_kept_by(run.order)
+  claim terminates
   claim is_cycle(result), is_real_until(run, result, closing.later)
 
   thread = closing.later.thread
@@ -167,8 +168,10 @@ pub fn Graph.cycle_closed_by(
   while departure.thread != thread {
     invariant run.has(departure) and @covers(thread, departure)
     invariant leads_back(run, edges, closing, departure)
+    decreases run.order.position(run.part(departure))
 
     proof link_leads_to(self, run, thread, departure)
+    proof link_goes_forward(self, run, run.order, thread, departure)
     arrival = @nodes[thread].links[departure.thread].edge
 
     // A path can enter a thread in one section, and leave it from a later one.

@@ -1,13 +1,16 @@
 // All that a checker has been told and has answered. Only proofs keep this, so it costs nothing and
 // forgets nothing.
 
-import ./conflict { Access, Edge, Order, Thread, Violation, must_precede, no_serial_order }
+import ./conflict {
+  Access, Edge, Order, Thread, Violation, must_precede, no_serial_order, shares_data,
+}
 
 // A report cuts its section in two. `parts` has the first access of the part that each one is in.
 pub spec data Recording<Note: Plain> {
   accesses: List<Access<Note>> = [],
   are_flagged: List<Bool> = [],
   parts: List<Int> = [],
+  order: Order = Order {},  // A serial order of the parts.
 }
 
 pub spec fn Recording.has(self, access: Access<Note>) -> Bool {
@@ -33,6 +36,21 @@ pub spec fn Recording.part(self, access: Access<Note>) -> Int {
   @parts.get(access.number - 1) else 0
 }
 
+// Whether an order, of parts and not of whole sections, preserves every conflict.
+pub spec fn Recording.are_parts_kept_by(self, order: Order) -> Bool {
+  order.positions.size == @accesses.size
+    and (every position in order.positions { position >= 0 })
+    and every a: Access<Note>, b: Access<Note> {
+      if @has(a)
+          and @has(b)
+          and a.number < b.number
+          and @part(a) != @part(b)
+          and (shares_data(a, b) or a.thread == b.thread) {
+        order.position(@part(a)) < order.position(@part(b))
+      }
+    }
+}
+
 pub spec fn Recording.is_by(self, number: Int, thread: Thread) -> Bool {
   @accesses.get(number - 1) is some(access) and access.thread == thread
 }
@@ -42,11 +60,13 @@ pub spec fn Recording.followed_by(
   access: Access<Note>,
   is_flagged: Bool,
   part: Int,
+  order: Order,
 ) -> Recording<Note> {
   Recording {
     accesses: @accesses + [access],
     are_flagged: @are_flagged + [is_flagged],
     parts: @parts + [part],
+    order,
   }
 }
 
@@ -116,10 +136,11 @@ pub proof fn stays_valid<Note: Plain>(
   access: Access<Note>,
   is_flagged: Bool,
   part: Int,
+  order: Order,
 ) {
   require run.is_valid(), run.can_add(access, is_flagged, part)
 
-  spec next = run.followed_by(access, is_flagged, part)
+  spec next = run.followed_by(access, is_flagged, part, order)
   claim next.is_valid(),
     next.is_last_part(access.thread, part, access.section),
     next.part(access) == part
@@ -141,5 +162,19 @@ pub proof fn stays_unordered<Note: Plain>(
 
   if answer is some(violation) {
     prove every order: Order { not next.is_kept_by(order) } by { no_serial_order(violation, order) }
+  }
+}
+
+// Until there's a report, each section is a single part.
+pub proof fn is_ordered_until_flagged<Note: Plain>(run: Recording<Note>) {
+  require run.is_valid(), run.are_parts_kept_by(run.order)
+  claim run.is_flagged() or run.has_serial_order()
+
+  if not run.is_flagged() {
+    prove every access: Access<Note> {
+      if run.has(access) { run.part(access) == access.section }
+    }
+
+    prove run.is_kept_by(run.order)
   }
 }

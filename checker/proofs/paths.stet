@@ -119,3 +119,54 @@ proof fn closes_cycle<Note: Plain>(
     graph.covers(departure.thread, departure)
   claim is_cycle(edges.reversed()), is_real_until(run, edges.reversed(), closing.later)
 }
+
+// In any order of the parts, a node comes before all that it reaches.
+pub proof fn covered_comes_after<Note: Plain>(
+  graph: Graph<Note>,
+  run: Recording<Note>,
+  order: Order,
+  thread: Thread,
+  section: Int,
+  access: Access<Note>,
+) {
+  require graph.agrees_with(run),
+    run.are_parts_kept_by(order),
+    run.is_last_part(thread, graph.start(thread), section)
+  require run.has(access), graph.covers(thread, access)
+  decreases order.position(run.part(access))
+
+  claim order.position(graph.start(thread)) <= order.position(run.part(access))
+
+  if access.thread != thread and graph.link(thread, access.thread) is some(link) {
+    link_goes_forward(graph, run, order, thread, access)
+    covered_comes_after(graph, run, order, thread, section, link.edge.earlier)
+  }
+}
+
+proof fn link_goes_forward<Note: Plain>(
+  graph: Graph<Note>,
+  run: Recording<Note>,
+  order: Order,
+  thread: Thread,
+  departure: Access<Note>,
+) {
+  require graph.agrees_with(run), run.are_parts_kept_by(order)
+  require run.has(departure), graph.covers(thread, departure), departure.thread != thread
+  claim graph.link(thread, departure.thread) is some(link)
+    and 0 <= order.position(run.part(link.edge.earlier)) < order.position(run.part(departure))
+}
+
+// A node covers all of a part or none of it.
+pub proof fn parts_are_whole<Note: Plain>(
+  graph: Graph<Note>,
+  run: Recording<Note>,
+  thread: Thread,
+  section: Int,
+) {
+  require graph.agrees_with(run), run.is_last_part(thread, graph.start(thread), section)
+  claim every access: Access<Note> {
+    if run.has(access) {
+      graph.covers(thread, access) == (graph.reach(thread, access.thread) <= run.part(access))
+    }
+  }
+}
