@@ -1,8 +1,6 @@
 // Watches a run's accesses as they happen, and reports each one that closes a cycle of conflicts.
 
-import ./conflict {
-  Access, Edge, Kind, Order, Thread, Violation, is_cycle, shares_data, stands_for,
-}
+import ./conflict { Access, Edge, Kind, Order, Thread, Violation, shares_data, stands_for }
 import ./graph {
   Graph, ThreadCount, absent, covered_comes_after, parts_are_whole, edge_is_real, edge_spreads,
   is_real_until,
@@ -49,7 +47,8 @@ pub type Checker<Note: Plain> {
   }
 
 // Whether a call has added just this access to the run. If it answers with a violation, this access
-// closes it, and each of its edges names two accesses of the run, exactly as they were made.
+// closes it, each of its edges names two accesses of the run, exactly as they were made, and it's
+// not just an earlier break that's being reported again.
 pub spec fn Checker.has_recorded(
   self,
   before: Checker<Note>,
@@ -69,7 +68,9 @@ pub spec fn Checker.has_recorded(
       if was.depth == 0 { was } else { Watched { ..was, section: access.section } },
     )
     and if answer is some(violation) {
-      @run.has_all(violation.edges) and identical(violation.closing_access(), access)
+      @run.has_all(violation.edges)
+        and identical(violation.closing_access(), access)
+        and before.run.is_broken_by(access)
     }
 }
 
@@ -114,6 +115,7 @@ pub fn Checker.end(edit self, thread: Thread) {
     if was.depth == 1 { Watched {} } else { Watched { ..was, depth: was.depth - 1 } },
   )
   claim identical(@run, old @run)
+  claim never panics
 
   edit watched = @threads[thread]
   watched.depth -= 1
@@ -124,6 +126,8 @@ pub fn Checker.end(edit self, thread: Thread) {
 pub fn Checker.read(edit self, thread: Thread, address: u64, note: Note) -> Violation<Note>? {
   require thread < @thread_count()
   claim @has_recorded(old self, thread, :read, address, note, result)
+  claim never panics except [next_number]
+  claim terminates
 
   @record(thread, :read, address, note)
 }
@@ -132,6 +136,8 @@ pub fn Checker.read(edit self, thread: Thread, address: u64, note: Note) -> Viol
 pub fn Checker.write(edit self, thread: Thread, address: u64, note: Note) -> Violation<Note>? {
   require thread < @thread_count()
   claim @has_recorded(old self, thread, :write, address, note, result)
+  claim never panics except [next_number]
+  claim terminates
 
   @record(thread, :write, address, note)
 }
@@ -166,8 +172,8 @@ fn Checker.record(
 
   if @history.size() >= @next_compaction { @compact() }
 
-  @access_count += 1
-  number = @access_count
+  number = next_number(@access_count)
+  @access_count = number
   edit watched = @threads[thread]
   is_first = watched.depth > 0 and watched.section is none
   if is_first { watched.section = number }
@@ -202,6 +208,9 @@ fn Checker.record(
   violation
 }
 
+// This panics after 2^56 accesses, which would take about a century.
+fn next_number(count: Size) -> Size { count + 1 }
+
 fn find_cycle<Note: Plain>(
   graph: Graph<Note>,
   history: History<Note>,
@@ -211,14 +220,16 @@ fn find_cycle<Note: Plain>(
 ) -> Violation<Note>? {
   spec listed = history.listed(rivals)
   proved require graph.agrees_with(run), graph.is_next(run, access), are_rivals(run, access, listed)
-  proved require run.are_parts_kept_by(run.order)
+  proved require run.are_parts_kept_by(run.order), history.can_list(rivals)
   claim (result is none) == is_clear(graph, access, listed)
-  claim if result is some(violation) { is_real_until(run, violation.edges, access) }
+  claim if result is some(violation) {
+    is_real_until(run, violation.edges, access) and run.is_broken_by(access)
+  }
 
   for earlier in history.list(rivals) {
     if graph.reaches(access.thread, earlier) {
       edges = graph.cycle_closed_by(Edge { earlier, later: access }, run)
-      prove is_cycle(edges)
+      proof is_new_break(graph, run, Edge { earlier, later: access })
       return Violation.of(edges) else panic("the graph's links always lead back to their node")
     }
   }
@@ -234,7 +245,7 @@ fn add_edges<Note: Plain>(
   run: ProofOnly<Recording<Note>>,
 ) {
   spec listed = history.listed(rivals)
-  proved require graph.agrees_with(run), graph.is_newest(run, access)
+  proved require graph.agrees_with(run), graph.is_newest(run, access), history.can_list(rivals)
   proved require are_rivals(run, access, listed), is_clear(graph, access, listed)
   claim graph.agrees_with(run), graph.has_same_nodes(old graph)
   claim has_spread(old graph, graph, access), leads_on(old graph, graph, access, listed)

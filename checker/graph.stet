@@ -108,9 +108,8 @@ pub fn Graph.discard_node(edit self, thread: Thread) {
 
 // Whether a path leads from a thread's node to the section of another thread's access.
 pub fn Graph.reaches(self, thread: Thread, access: Access<Note>) -> Bool {
-  claim if thread < @thread_count() and access.thread < @thread_count() and access.number < absent {
-    result == (thread != access.thread and @covers(thread, access))
-  }
+  proved require thread < @thread_count(), access.thread < @thread_count(), access.number < absent
+  claim result == (thread != access.thread and @covers(thread, access))
 
   @has_link(thread, access.thread) and @nodes[thread].links[access.thread].start <= access.number
 }
@@ -120,6 +119,7 @@ pub fn Graph.reaches(self, thread: Thread, access: Access<Note>) -> Bool {
 pub fn Graph.add_edge(edit self, edge: Edge<Note>) {
   proved require @can_take(edge)
   claim @has_taken(old self, edge)
+  claim never panics
 
   source = edge.earlier.thread
   target = edge.later.thread
@@ -146,6 +146,9 @@ pub fn Graph.add_edge(edit self, edge: Edge<Note>) {
 
       proof lowest_bit_is_cleared(candidates)
       thread = Thread(word * 64 + candidates.trailing_zeros())
+      prove thread / 64 == word and thread % 64 == candidates.trailing_zeros()
+      prove has_bit(candidates, thread % 64)
+      prove @link(thread, source) is not none
       candidates &= candidates - 1
       if @nodes[thread].links[source].start <= edge.earlier.number { @extend(thread, edge) }
     }
@@ -158,7 +161,6 @@ pub fn Graph.cycle_closed_by(
   closing: Edge<Note>,
   run: ProofOnly<Recording<Note>>,
 ) -> List<Edge<Note>> {
-  require @reaches(closing.later.thread, closing.earlier)
   proved require @agrees_with(run), @can_close(run, closing), run.are_parts_kept_by(run.order)
   claim terminates
   claim is_cycle(result), is_real_until(run, result, closing.later)
@@ -273,9 +275,9 @@ fn Graph.offer(edit self, thread: Thread, link: Link<Note>) {
 }
 
 fn Graph.has_link(self, thread: Thread, target: Thread) -> Bool {
-  claim if thread < @nodes.size and target < @nodes.size {
-    result == (@link(thread, target) is not none)
-  }
+  proved require thread < @nodes.size, target < @nodes.size
+  claim result == (@link(thread, target) is not none)
+  claim never panics
 
   (@linked_from[word_of(target, thread, @row_size)] & bit_of(thread)) != 0
 }

@@ -27,6 +27,12 @@ pub spec fn History.has(self, access: Access<Note>) -> Bool {
   any entry in @entries { identical(entry.access, access) }
 }
 
+pub spec fn History.has_threads_below(self, count: Int) -> Bool {
+  every entry in @entries { entry.access.thread < count }
+}
+
+pub spec fn History.can_list(self, rivals: Rivals) -> Bool { rivals.first < @entries.size }
+
 pub spec fn History.listed(self, rivals: Rivals) -> [Access<Note>] { walk(@entries, rivals.first) }
 
 // The accesses that one conflicts with, if they're another thread's. This is only good until the
@@ -67,7 +73,7 @@ pub fn History.add(edit self, access: Access<Note>) -> Rivals {
     if @has(past) and past.address == access.address { past.number < access.number }
   }
 
-  claim @size() == old @size() + 1
+  claim @size() == old @size() + 1, @can_list(result)
   claim every past: Access<Note> {
     @has(past) == ((old self).has(past) or identical(past, access))
   }
@@ -87,6 +93,7 @@ pub fn History.add(edit self, access: Access<Note>) -> Rivals {
 
 // Lists them from the newest to the oldest.
 pub fn History.list(self, rivals: Rivals) -> Walk<Note> {
+  proved require @can_list(rivals)
   claim identical(result.remaining(), @listed(rivals))
 
   Walk { entries: @entries, position: rivals.first }
@@ -95,6 +102,7 @@ pub fn History.list(self, rivals: Rivals) -> Walk<Note> {
 // Keeps only the accesses that could still be rivals, and that aren't before their thread's
 // horizon.
 pub fn History.compact(edit self, horizons: [Int]) {
+  proved require @has_threads_below(horizons.size)
   claim @keeps_heirs(old self, horizons)
 
   // Nothing needless is kept, so an address has at most a write and one read for each thread.
@@ -119,6 +127,7 @@ pub fn History.compact(edit self, horizons: [Int]) {
 
 // At each address, these go from the newest to the oldest.
 fn History.worth_keeping(self, horizons: [Int]) -> List<Access<Note>> {
+  proved require @has_threads_below(horizons.size)
   claim @may_keep(result, horizons)
   claim every entry in @entries { @is_accounted_for(entry.access, result, horizons) }
 
@@ -147,6 +156,7 @@ inline fn History.keep_from(
   edit last_read: List<u64?>,
   edit kept: List<Access<Note>>,
 ) {
+  proved require @has_threads_below(horizons.size), last_read.size == horizons.size
   proved require is_last(@entries, @entries.size, address, false, first), @may_keep(kept, horizons)
   proved require every access in kept { access.address != address }
   proved require every last in last_read { last != address }
@@ -197,7 +207,7 @@ pub spec fn is_before<Note: Plain>(access: Access<Note>, horizons: [Int]) -> Boo
 
 // Goes back through the accesses of one address, as far as a write.
 pub type Walk<Note: Plain> { entries: [Entry<Note>], position: Position }
-  claim is_chained(@entries)
+  claim is_chained(@entries), @position < @entries.size
 
 pub spec fn Walk.remaining(self) -> [Access<Note>] { walk(@entries, @position) }
 

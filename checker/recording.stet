@@ -38,17 +38,29 @@ pub spec fn Recording.part(self, access: Access<Note>) -> Int {
 
 // Whether an order, of parts and not of whole sections, preserves every conflict.
 pub spec fn Recording.are_parts_kept_by(self, order: Order) -> Bool {
-  order.positions.size == @accesses.size
-    and (every position in order.positions { position >= 0 })
-    and every a: Access<Note>, b: Access<Note> {
-      if @has(a)
-          and @has(b)
-          and a.number < b.number
-          and @part(a) != @part(b)
-          and (shares_data(a, b) or a.thread == b.thread) {
-        order.position(@part(a)) < order.position(@part(b))
-      }
+  (every position in order.positions { position >= 0 }) and every a: Access<Note>, b: Access<Note> {
+    if @has(a)
+        and @has(b)
+        and a.number < b.number
+        and @part(a) != @part(b)
+        and (shares_data(a, b) or a.thread == b.thread) {
+      order.position(@part(a)) < order.position(@part(b))
     }
+  }
+}
+
+// Whether the next access can't go on in its section's last part, because every order of the parts
+// has that one no later than another thread's access that this one conflicts with.
+pub spec fn Recording.is_broken_by(self, access: Access<Note>) -> Bool {
+  any part: Int, past: Access<Note> {
+    @is_last_part(access.thread, part, access.section)
+      and @has(past)
+      and past.thread != access.thread
+      and shares_data(past, access)
+      and every order: Order {
+        if @are_parts_kept_by(order) { order.position(part) <= order.position(@part(past)) }
+      }
+  }
 }
 
 pub spec fn Recording.is_by(self, number: Int, thread: Thread) -> Bool {

@@ -4,9 +4,9 @@
 part of checker
 
 spec fn end_of(positions: [Int]) -> Int {
-  claim result >= 0, every position in positions { position < result }
+  claim result > 0, every position in positions { position < result }
 
-  last = positions.last() else return 0
+  last = positions.last() else return 1
   max(end_of(positions[..positions.size - 1]), last + 1)
 }
 
@@ -74,5 +74,19 @@ spec fn is_new_or_goes_on<Note: Plain>(
       and run.is_last_part(access.thread, graph.start(access.thread), access.section)
   } else {
     every past: Access<Note> { not (run.has(past) and graph.covers(access.thread, past)) }
+  }
+}
+
+proof fn is_new_break<Note: Plain>(graph: Graph<Note>, run: Recording<Note>, closing: Edge<Note>) {
+  require graph.agrees_with(run), graph.can_close(run, closing)
+  claim run.is_broken_by(closing.later)
+
+  Edge { earlier, later } = closing
+  prove every order: Order {
+    if run.are_parts_kept_by(order) {
+      order.position(graph.start(later.thread)) <= order.position(run.part(earlier))
+    }
+  } by {
+    covered_comes_after(graph, run, order, later.thread, later.section, earlier)
   }
 }

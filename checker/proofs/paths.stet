@@ -53,7 +53,7 @@ pub proof fn edge_is_real<Note: Plain>(
   edge_spreads(before, after, edge)
 }
 
-spec fn Graph.can_close(self, run: Recording<Note>, closing: Edge<Note>) -> Bool {
+pub spec fn Graph.can_close(self, run: Recording<Note>, closing: Edge<Note>) -> Bool {
   @is_next(run, closing.later)
     and run.has(closing.earlier)
     and shares_data(closing.earlier, closing.later)
