@@ -40,6 +40,9 @@ pub type Checker<Note: Plain> {
   // Discarding nodes and forgetting accesses loses nothing that an open section leads to.
   claim follows_conflicts(@graph, @run), remembers(@history, @graph, @run)
 
+  // The history never outgrows the limit that the last compaction set.
+  claim @history.size() <= @next_compaction
+
   claim @access_count == @run.accesses.size, @graph.agrees_with(@run)
   claim are_nodes_open(@threads, @graph, @run)
   claim every past: Access<Note> {
@@ -151,6 +154,19 @@ pub fn Checker.footprint(self) -> Footprint {
 pub fn Checker.compact(edit self) {
   claim @threads == old @threads, identical(@run, old @run)
 
+  // What's left is only what an open section leads to, and at each address that's at most a write
+  // and one read for each thread. The next limit depends on that, and not on the run's length.
+  claim @history.is_minimal()
+  claim every past: Access<Note> {
+    if @history.has(past) {
+      any thread: Thread { @graph.covers(thread, past) }
+    }
+  }
+
+  claim @history.size()
+    < @next_compaction
+    <= 2 * @history.size() + @graph.edge_count + @threads.size + batch_size
+
   horizons = @graph.horizons()
   @history.compact(horizons)
   proof compacting_hides_nothing(old @history, @history, @graph, @run, horizons)
@@ -169,6 +185,7 @@ fn Checker.record(
 ) -> Violation<Note>? {
   proved require thread < @threads.size
   claim @has_recorded(old self, thread, kind, address, note, result)
+  claim @next_compaction == old @next_compaction or Checker.compact called
 
   if @history.size() >= @next_compaction { @compact() }
 

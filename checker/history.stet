@@ -59,6 +59,13 @@ pub spec fn History.keeps_heirs(self, before: History<Note>, horizons: [Int]) ->
   }
 }
 
+// Whether no access is kept along with an heir that would do in its place.
+pub spec fn History.is_minimal(self) -> Bool {
+  every a: Access<Note>, b: Access<Note> {
+    if @has(a) and @has(b) and stands_for(a, b) { identical(a, b) }
+  }
+}
+
 pub fn History.new() -> History<Note> {
   claim result.size() == 0
 
@@ -103,15 +110,9 @@ pub fn History.list(self, rivals: Rivals) -> Walk<Note> {
 // horizon.
 pub fn History.compact(edit self, horizons: [Int]) {
   proved require @has_threads_below(horizons.size)
-  claim @keeps_heirs(old self, horizons)
-
-  // Nothing needless is kept, so an address has at most a write and one read for each thread.
+  claim @keeps_heirs(old self, horizons), @is_minimal()
   claim every past: Access<Note> {
     if @has(past) { (old self).has(past) and not is_before(past, horizons) }
-  }
-
-  claim every a: Access<Note>, b: Access<Note> {
-    if @has(a) and @has(b) and stands_for(a, b) { identical(a, b) }
   }
 
   kept = @worth_keeping(horizons)
