@@ -5,7 +5,8 @@
 // thread can keep the machine forever.
 
 import ../checker/checker { Checker }
-import ../checker/conflict { Thread, Violation }
+import ../checker/conflict { Kind, Thread, Violation }
+import ../checker/recording { Recording }
 import ./code { Code, Instruction, Operation, Operator }
 
 // The machine's note on an access: the value read or written, and where that happened in the
@@ -35,7 +36,12 @@ pub type Machine {
   pub readonly crashes: List<Crash> = [],
 }
 
+// The accesses that the checker has been told of.
+pub spec fn Machine.run(self) -> Recording<Site> { @checker.run }
+
 pub fn Machine.new(code: Code) -> Machine {
+  claim result.run().accesses.size == 0
+
   var machine = Machine {
     code,
     cores: code.threads.map(it => Core {
@@ -67,6 +73,17 @@ pub fn Machine.can_step(self, thread: Thread) -> Bool {
 pub fn Machine.step(edit self, thread: Thread) -> Step {
   require @can_step(thread)
 
+  // The checker is told of each read and write, and of nothing else. Only a write changes memory.
+  claim match (old self).next_operation(thread) {
+    :read(variable) => @has_accessed(old self, result, :read, variable) and @memory == old @memory
+    :write(variable) => @has_accessed(old self, result, :write, variable)
+      and @memory == (old @memory).with_item_at(variable, result.site.value)
+    else =>
+      identical(@run(), (old self).run()) and result.violation is none and @memory == old @memory
+  }
+
+  claim result.thread == thread
+
   edit core = @cores[thread]
   Instruction { operation, line, .. } = @code.instructions[core.position]
   var site = Site { value: 0, line, position: core.position }, violation: Violation<Site>? = none
@@ -93,11 +110,24 @@ pub fn Machine.step(edit self, thread: Thread) -> Step {
   Step { thread, site, access, violation }
 }
 
+spec fn Machine.has_accessed(self, before: Machine, step: Step, kind: Kind, variable: Int) -> Bool {
+  access = @run().accesses.last() else return false
+  @run().accesses == before.run().accesses + [access]
+    and @run().are_flagged == before.run().are_flagged + [step.violation is not none]
+    and (access.thread, access.kind, access.note) == (step.thread, kind, step.site)
+    and access.address == variable
+    and step.access == access.number
+    and @memory.get(variable) == step.site.value
+    and if step.violation is some(violation) { @run().has_all(violation.edges) }
+}
+
 fn Machine.next_operation(self, thread: Thread) -> Operation {
   @code.instructions[@cores[thread].position].operation
 }
 
 fn Machine.run_to_step(edit self, thread: Thread) {
+  claim identical(@run(), (old self).run()), @checker.access_count == old @checker.access_count
+
   @run_private_code(thread) catch cause {
     edit core = @cores[thread]
     core.has_crashed = true

@@ -65,6 +65,9 @@ pub type Runner {
   pub readonly machine: Machine,
   pub readonly steps: Size = 0,
 }
+  // Every report is kept, and names accesses that the machine made.
+  claim @violations.size == @machine.run().are_flagged.count_of(true)
+  claim every violation in @violations { @machine.run().has_all(violation.edges) }
 
 pub fn Runner.new(code: Frozen<Code>, schedule: Schedule, max_steps: Size) -> Runner {
   scheduler: Scheduler = match schedule {
@@ -89,6 +92,12 @@ pub fn Runner.step(edit self) -> Step? fails BadSwitch {
 // Takes the steps that are left.
 pub fn Runner.finish(take self) -> Run fails BadSwitch {
   while @step() is not none {}
+  @outcome()
+}
+
+fn Runner.outcome(take self) -> Run {
+  claim result.violations == old @violations
+  claim result.violations.is_empty() == (old @machine).run().has_serial_order()
 
   ending: Ending = if not @machine.crashes.is_empty() {
     :crashed
