@@ -2,8 +2,8 @@
 
 import ./conflict { Access, Edge, Kind, Order, Thread, Violation, shares_data, stands_for }
 import ./graph {
-  Graph, ThreadCount, absent, covered_comes_after, parts_are_whole, edge_is_real, edge_spreads,
-  is_real_until,
+  Graph, ThreadCount, absent, agrees_with_next, covered_comes_after, parts_are_whole, edge_is_real,
+  edge_spreads, is_real_until,
 }
 import ./history { History, Rivals }
 import ./recording { Recording, is_ordered_until_flagged, stays_unordered, stays_valid }
@@ -204,6 +204,7 @@ fn Checker.record(
 
   // The section is cut in two here. That lets the graph take this access's edges without getting a
   // cycle, so no conflict is lost, and a later report is always about a new break.
+  spec uncut = @graph
   if violation is not none { @graph.discard_node(thread) }
   if violation is not none or is_first { @graph.add_node(thread, number) }
 
@@ -216,6 +217,7 @@ fn Checker.record(
   spec next = @run.followed_by(access, violation is not none, part, order)
   proof stays_valid(@run, access, violation is not none, part, order)
   proof stays_unordered(@run, next, violation)
+  proof agrees_with_next(uncut, graph, run, next, access)
   proof stays_ordered(graph, run, next, access, listed)
   proof is_ordered_until_flagged(next)
   @run = proof_only(next)

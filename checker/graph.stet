@@ -99,7 +99,7 @@ pub fn Graph.discard_node(edit self, thread: Thread) {
       }
     }
 
-    @linked_from[word_of(target, thread, @row_size)] &= ~bit_of(thread)
+    set_bit(edit @linked_from, @row_size, target, thread, false)
   }
 
   @edge_count -= node.links.size
@@ -130,28 +130,26 @@ pub fn Graph.add_edge(edit self, edge: Edge<Note>) {
     @extend(source, edge)
   }
 
+  proof source_goes_first(old self, self, edge)
   for word in 0..@row_size {
     invariant @is_partly_changed(old self, edge, word, 0xffff_ffff_ffff_ffff)
 
     var candidates = @linked_to_only(source, target, word)
+    proof others_are_done(old self, self, edge, word, candidates)
     while candidates != 0 {
       invariant @is_partly_changed(old self, edge, word, candidates)
-      invariant every other: Thread {
-        if other / 64 == word and has_bit(candidates, other % 64) {
-          other != source and @link(other, target) is none and @link(other, source) is not none
-        }
-      }
-
-      invariant word * 64 + 63 < 1 << 16
+      invariant (old self).are_candidates(edge, word, candidates)
 
       proof lowest_bit_is_cleared(candidates)
+      spec (was, left) = (self, candidates)
       thread = Thread(word * 64 + candidates.trailing_zeros())
-      prove thread / 64 == word and thread % 64 == candidates.trailing_zeros()
-      prove has_bit(candidates, thread % 64)
-      prove @link(thread, source) is not none
+      proof lowest_is_next(old self, self, edge, word, candidates, thread)
       candidates &= candidates - 1
       if @nodes[thread].links[source].start <= edge.earlier.number { @extend(thread, edge) }
+      proof node_is_done(old self, was, self, edge, word, left, thread)
     }
+
+    proof word_is_done(old self, self, edge, word)
   }
 }
 
@@ -269,7 +267,7 @@ fn Graph.offer(edit self, thread: Thread, link: Link<Note>) {
     if link.start < known.start { known = link }
   } else {
     @nodes[thread].links[target] = link
-    @linked_from[word_of(target, thread, @row_size)] |= bit_of(thread)
+    set_bit(edit @linked_from, @row_size, target, thread, true)
     @edge_count += 1
   }
 }
@@ -293,6 +291,20 @@ fn Graph.linked_to_only(self, source: Thread, target: Thread, word: Int) -> u64 
   }
 
   @linked_from[Int(source) * @row_size + word] & ~@linked_from[Int(target) * @row_size + word]
+}
+
+inline fn set_bit(edit bits: List<u64>, row_size: Size, row: Thread, column: Thread, is_set: Bool) {
+  proved require column < 64 * row_size <= 1 << 16, (row + 1) * row_size <= bits.size
+  claim bits.size == old bits.size
+  claim every y: Thread, x: Thread {
+    if x < 64 * row_size {
+      is_marked(bits, row_size, y, x)
+        == if y == row and x == column { is_set } else { is_marked(old bits, row_size, y, x) }
+    }
+  }
+
+  edit word = bits[word_of(row, column, row_size)]
+  if is_set { word |= bit_of(column) } else { word &= ~bit_of(column) }
 }
 
 fn word_of(row: Thread, column: Thread, row_size: Size) -> Int {

@@ -115,6 +115,102 @@ spec fn Graph.is_partly_changed(
   }
 }
 
+proof fn source_goes_first<Note: Plain>(before: Graph<Note>, after: Graph<Note>, edge: Edge<Note>) {
+  spec source = edge.earlier.thread
+
+  require after.differs_only_in_links_of(before, source)
+  require every to: Thread {
+    identical(after.link(source, to), before.link_after(edge, source, to))
+  }
+
+  claim after.is_partly_changed(before, edge, 0, 0xffff_ffff_ffff_ffff)
+}
+
+spec fn Graph.are_candidates(self, edge: Edge<Note>, word: Int, left: u64) -> Bool {
+  every thread: Thread {
+    if thread / 64 == word and has_bit(left, thread % 64) {
+      @link(thread, edge.earlier.thread) is not none and @link(thread, edge.later.thread) is none
+    }
+  }
+}
+
+proof fn others_are_done<Note: Plain>(
+  before: Graph<Note>,
+  after: Graph<Note>,
+  edge: Edge<Note>,
+  word: Int,
+  left: u64,
+) {
+  require before.can_take(edge), after.is_partly_changed(before, edge, word, 0xffff_ffff_ffff_ffff)
+  require every thread: Thread {
+    if thread / 64 == word {
+      has_bit(left, thread % 64)
+        == (after.link(thread, edge.earlier.thread) is not none
+          and after.link(thread, edge.later.thread) is none)
+    }
+  }
+
+  claim after.is_partly_changed(before, edge, word, left), before.are_candidates(edge, word, left)
+
+  linked_nodes_gain_nothing(before, edge)
+}
+
+proof fn lowest_is_next<Note: Plain>(
+  before: Graph<Note>,
+  now: Graph<Note>,
+  edge: Edge<Note>,
+  word: Int,
+  left: u64,
+  thread: Thread,
+) {
+  require before.can_take(edge),
+    now.is_partly_changed(before, edge, word, left),
+    before.are_candidates(edge, word, left)
+  require left != 0, thread == word * 64 + left.trailing_zeros()
+  claim now.link(thread, edge.earlier.thread) is not none
+  claim every to: Thread {
+    identical(now.link(thread, to), before.link(thread, to))
+      and identical(now.link(edge.later.thread, to), before.link(edge.later.thread, to))
+  }
+
+  lowest_bit_is_cleared(left)
+  linked_nodes_gain_nothing(before, edge)
+  prove thread / 64 == word and has_bit(left, thread % 64)
+}
+
+proof fn node_is_done<Note: Plain>(
+  before: Graph<Note>,
+  was: Graph<Note>,
+  now: Graph<Note>,
+  edge: Edge<Note>,
+  word: Int,
+  left: u64,
+  thread: Thread,
+) {
+  require was.is_partly_changed(before, edge, word, left), before.are_candidates(edge, word, left)
+  require left != 0,
+    thread == word * 64 + left.trailing_zeros(),
+    now.differs_only_in_links_of(was, thread)
+  require every to: Thread {
+    identical(now.link(thread, to), before.link_after(edge, thread, to))
+  }
+
+  claim now.is_partly_changed(before, edge, word, left & (left - 1)),
+    before.are_candidates(edge, word, left & (left - 1))
+
+  lowest_bit_is_cleared(left)
+}
+
+proof fn word_is_done<Note: Plain>(
+  before: Graph<Note>,
+  after: Graph<Note>,
+  edge: Edge<Note>,
+  word: Int,
+) {
+  require after.is_partly_changed(before, edge, word, 0)
+  claim after.is_partly_changed(before, edge, word + 1, 0xffff_ffff_ffff_ffff)
+}
+
 proof fn linked_nodes_gain_nothing<Note: Plain>(graph: Graph<Note>, edge: Edge<Note>) {
   require graph.can_take(edge)
   claim every thread: Thread, to: Thread {

@@ -38,6 +38,32 @@ pub spec fn Graph.is_newest(self, run: Recording<Note>, access: Access<Note>) ->
     and run.part(access) == min(@start(access.thread), access.number)
 }
 
+// Whether a thread's node is new and has no links, and the other nodes are as they were.
+pub spec fn Graph.starts_over(self, before: Graph<Note>, access: Access<Note>) -> Bool {
+  @nodes.size == before.nodes.size and every thread: Thread, to: Thread {
+    if thread == access.thread {
+      @start(thread) == access.number and @link(thread, to) is none
+    } else {
+      @start(thread) == before.start(thread)
+        and identical(@link(thread, to), before.link(thread, to))
+    }
+  }
+}
+
+pub proof fn agrees_with_next<Note: Plain>(
+  before: Graph<Note>,
+  after: Graph<Note>,
+  run: Recording<Note>,
+  next: Recording<Note>,
+  access: Access<Note>,
+) {
+  require before.agrees_with(run), before.is_next(run, access), access.number < absent
+  require next.is_valid(),
+    next.adds(access, run),
+    identical(after, before) or after.starts_over(before, access)
+  claim after.agrees_with(next)
+}
+
 pub proof fn edge_is_real<Note: Plain>(
   before: Graph<Note>,
   after: Graph<Note>,
@@ -51,6 +77,16 @@ pub proof fn edge_is_real<Note: Plain>(
   claim after.agrees_with(run)
 
   edge_spreads(before, after, edge)
+  prove must_precede(edge.earlier, edge.later)
+  prove every thread: Thread, to: Thread {
+    if before.covers(thread, edge.earlier) and before.link_beyond(edge, to) is some(link) {
+      is_real(run, link) and after.covers(thread, link.edge.earlier)
+    }
+  }
+
+  prove every thread: Thread, to: Thread {
+    if before.link(thread, to) is some(link) { after.covers(thread, link.edge.earlier) }
+  }
 }
 
 pub spec fn Graph.can_close(self, run: Recording<Note>, closing: Edge<Note>) -> Bool {
