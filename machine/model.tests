@@ -13,10 +13,28 @@ fn plainly(access: Access<Site>) -> Access<(Int, Int)> {
   Access { number, section, address, thread, kind, note: (note.line, note.value) }
 }
 
+fn rows_of(text: Str) -> List<Text> { text.lines().map(row => row.words().list().join(" ")) }
+
+// Expects each report to list its cycle's accesses in order, with what the trace says of them.
+fn expect_same_reports(run: Run, rows: [Text]) {
+  expect run.reports().size == run.violations.size
+  for at, report in run.reports() {
+    edges = run.violations[at].edges
+    numbers = Set.of(edges.flat_map(edge => [edge.earlier.number, edge.later.number])).keys()
+    traced = numbers.sorted().map(number => {
+      row = rows.first_where(it => it.starts_with("#{number} ")) else panic("it's in the trace")
+      row.trim_suffix(" <- closes a cycle").replace(" line", " on line")
+    })
+
+    listed = rows_of(report).filter(row => row.starts_with("#"))
+    expect listed.map(row => row.replace(" lone access", "")) == traced
+  }
+}
+
 // Has the interpreter follow a run's trace, and expects the same steps, reports and ending.
 pub fn expect_same_run(program: Drawn, run: Run) {
   var plain = Interpreter.new(program), cuts = List<Access<(Int, Int)>>()
-  rows = run.trace().lines().map(row => row.words().list().join(" "))
+  rows = rows_of(run.trace())
   expect rows.size == run.steps
 
   for at, row in rows {
@@ -40,6 +58,7 @@ pub fn expect_same_run(program: Drawn, run: Run) {
     expect plain.accesses.has(plainly(edge.earlier)) and plain.accesses.has(plainly(edge.later))
   }
 
+  expect_same_reports(run, rows)
   expect (run.ending, run.crashes, run.values) == (plain.ending(), plain.crashes, plain.values)
 }
 
