@@ -82,7 +82,6 @@ pub fn Checker.new(threads: ThreadCount) -> Checker<Note> {
   claim result.run.accesses.size == 0, result.threads.size == threads
   claim every watched in result.threads { watched == Watched {} }
 
-  proof is_ordered_until_flagged(Recording<Note> {})
   Checker {
     threads: List.filled(threads, Watched {}),
     graph: Graph.new(threads),
@@ -272,9 +271,6 @@ fn add_edges<Note: Plain>(
   spec var count = 0
   for earlier in history.list(rivals) {
     invariant 0 <= count <= listed.size and identical(_rest.remaining(), listed[count..])
-    invariant graph.agrees_with(run),
-      graph.has_same_nodes(old graph),
-      is_clear(graph, access, listed)
     invariant has_spread(old graph, graph, access),
       leads_on(old graph, graph, access, listed[..count])
 

@@ -132,15 +132,12 @@ pub fn Graph.add_edge(edit self, edge: Edge<Note>) {
 
   proof source_goes_first(old self, self, edge)
   for word in 0..@row_size {
-    invariant @is_partly_changed(old self, edge, word, 0xffff_ffff_ffff_ffff)
-
     var candidates = @linked_to_only(source, target, word)
     proof others_are_done(old self, self, edge, word, candidates)
     while candidates != 0 {
+      // The nodes of the bits that are left are as they were, and the earlier ones are done.
       invariant @is_partly_changed(old self, edge, word, candidates)
-      invariant (old self).are_candidates(edge, word, candidates)
 
-      proof lowest_bit_is_cleared(candidates)
       spec (was, left) = (self, candidates)
       thread = Thread(word * 64 + candidates.trailing_zeros())
       proof lowest_is_next(old self, self, edge, word, candidates, thread)
@@ -166,8 +163,9 @@ pub fn Graph.cycle_closed_by(
   thread = closing.later.thread
   var edges: List<Edge<Note>> = [closing], departure = closing.earlier
   while departure.thread != thread {
-    invariant run.has(departure) and @covers(thread, departure)
+    // The edges so far are a path from `departure`, which the node covers, back to the node.
     invariant leads_back(run, edges, closing, departure)
+    invariant run.has(departure) and @covers(thread, departure)
     decreases run.order.position(run.part(departure))
 
     proof link_leads_to(self, run, thread, departure)
@@ -199,7 +197,6 @@ pub fn Graph.horizons(self) -> List<Int> {
     invariant @are_reaches(horizons), @is_below_nodes(horizons, at)
 
     for target, link in node.links {
-      invariant @are_reaches(horizons), @is_below_nodes(horizons, at)
       invariant every to: Thread {
         _rest.has(to) or @link(Thread(at), to) is not some(it) or horizons[to] <= it.start
       }

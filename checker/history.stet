@@ -134,7 +134,6 @@ fn History.worth_keeping(self, horizons: [Int]) -> List<Access<Note>> {
 
   var kept = List<Access<Note>>(), last_read = List<u64?>.filled(horizons.size, none)
   for address, latest in @latest {
-    invariant @may_keep(kept, horizons)
     invariant every access in kept { not _rest.has(access.address) }
     invariant every last in last_read { last is not some(it) or not _rest.has(it) }
     invariant every entry in @entries {
@@ -173,9 +172,6 @@ inline fn History.keep_from(
   proof if first != nowhere { walk_is_complete(@entries, first) }
   for access in @list(Rivals { first }) {
     invariant 0 <= count <= found.size and identical(_rest.remaining(), found[count..])
-    invariant @may_keep(kept, horizons), is_extended_at(old kept, kept, address)
-    invariant last_read.size == old last_read.size
-    invariant every thread, last in last_read { last == address or last == (old last_read)[thread] }
     invariant every thread, last in last_read {
       last != address or any it in kept { it.address == address and it.thread == thread }
     }

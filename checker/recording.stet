@@ -181,12 +181,4 @@ pub proof fn stays_unordered<Note: Plain>(
 pub proof fn is_ordered_until_flagged<Note: Plain>(run: Recording<Note>) {
   require run.is_valid(), run.are_parts_kept_by(run.order)
   claim run.is_flagged() or run.has_serial_order()
-
-  if not run.is_flagged() {
-    prove every access: Access<Note> {
-      if run.has(access) { run.part(access) == access.section }
-    }
-
-    prove run.is_kept_by(run.order)
-  }
 }

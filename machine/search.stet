@@ -32,8 +32,8 @@ pub fn search(code: Frozen<Code>, limits: Limits) -> Verdict {
   var frontier = Frontier { room: limits.max_runs }, unfinished: Run? = none
   frontier.offer([])
   while frontier.waiting.pop_front() is some(switches) {
+    // Each schedule that has taken up room has been tried, or is still waiting.
     invariant try_schedule.calls.size + frontier.waiting.size + frontier.room == limits.max_runs
-    invariant frontier.has_overflowed or frontier.room < limits.max_runs
 
     run = try_schedule(code, switches, limits.max_steps, edit frontier) catch _ {
       panic("a switch is only made to a thread that could take that step")

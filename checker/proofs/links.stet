@@ -173,7 +173,6 @@ proof fn lowest_is_next<Note: Plain>(
       and identical(now.link(edge.later.thread, to), before.link(edge.later.thread, to))
   }
 
-  lowest_bit_is_cleared(left)
   linked_nodes_gain_nothing(before, edge)
   prove thread / 64 == word and has_bit(left, thread % 64)
 }

@@ -59,8 +59,6 @@ proof fn stays_ordered<Note: Plain>(
         == run.order.position(run.part(past)) + if graph.covers(thread, past) { end } else { 0 }
     }
   }
-
-  prove next.order.position(next.part(access)) >= end
 }
 
 // An access either starts a part, which leads nowhere yet, or goes on with its thread's node.

@@ -77,7 +77,6 @@ pub proof fn edge_is_real<Note: Plain>(
   claim after.agrees_with(run)
 
   edge_spreads(before, after, edge)
-  prove must_precede(edge.earlier, edge.later)
   prove every thread: Thread, to: Thread {
     if before.covers(thread, edge.earlier) and before.link_beyond(edge, to) is some(link) {
       is_real(run, link) and after.covers(thread, link.edge.earlier)
@@ -174,7 +173,6 @@ pub proof fn covered_comes_after<Note: Plain>(
   claim order.position(graph.start(thread)) <= order.position(run.part(access))
 
   if access.thread != thread and graph.link(thread, access.thread) is some(link) {
-    link_goes_forward(graph, run, order, thread, access)
     covered_comes_after(graph, run, order, thread, section, link.edge.earlier)
   }
 }
