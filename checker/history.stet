@@ -23,6 +23,10 @@ pub type History<Note: Plain> { entries: List<Entry<Note>>, latest: Map<u64, Lat
     is_latest(@entries, address, @latest.get(address) else Latest {})
   }
 
+// The accesses that one conflicts with, if they're another thread's. This is only good until the
+// history next changes.
+pub type Rivals { first: Position }
+
 pub spec fn History.has(self, access: Access<Note>) -> Bool {
   any entry in @entries { identical(entry.access, access) }
 }
@@ -34,10 +38,6 @@ pub spec fn History.has_threads_below(self, count: Int) -> Bool {
 pub spec fn History.can_list(self, rivals: Rivals) -> Bool { rivals.first < @entries.size }
 
 pub spec fn History.listed(self, rivals: Rivals) -> [Access<Note>] { walk(@entries, rivals.first) }
-
-// The accesses that one conflicts with, if they're another thread's. This is only good until the
-// history next changes.
-pub type Rivals { first: Position }
 
 // Whether each access that conflicts with a new one has one of these to stand for it.
 pub spec fn History.has_heirs_in(self, rivals: [Access<Note>], access: Access<Note>) -> Bool {

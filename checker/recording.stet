@@ -100,6 +100,7 @@ pub spec fn Recording.is_valid(self) -> Bool {
     }
 }
 
+// A part starts at a section's first access and at each one that's flagged, and nowhere else.
 spec fn Recording.is_placed(self, access: Access<Note>) -> Bool {
   part = @part(access)
   access.section <= part <= access.number
@@ -107,6 +108,7 @@ spec fn Recording.is_placed(self, access: Access<Note>) -> Bool {
     and @is_by(part, access.thread)
     and @accesses[part - 1].section == access.section
     and (part == access.section or @are_flagged.get(part - 1) == true)
+    and (part == access.number or @are_flagged.get(access.number - 1) == false)
 }
 
 spec fn Recording.may_follow(self, a: Access<Note>, b: Access<Note>) -> Bool {
