@@ -278,7 +278,7 @@ fn Graph.has_link(self, thread: Thread, target: Thread) -> Bool {
 }
 
 // Returns one word of the bits for the nodes that have a link to `source` and none to `target`.
-fn Graph.linked_to_only(self, source: Thread, target: Thread, word: Int) -> u64 {
+inline fn Graph.linked_to_only(self, source: Thread, target: Thread, word: Int) -> u64 {
   proved require source < @nodes.size, target < @nodes.size, 0 <= word < @row_size
   claim every thread: Thread {
     if thread / 64 == word {
