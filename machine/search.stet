@@ -15,6 +15,7 @@ pub type Verdict =
 
 // The schedules that have been found and not yet tried.
 type Frontier { waiting: Deque<List<Switch>> = Deque(), room: Size, has_overflowed: Bool = false }
+  claim @room == 0 or not @has_overflowed
 
 pub fn search(code: Frozen<Code>, limits: Limits) -> Verdict {
   // The program is flagged if any run that was tried has a violation, and is only cleared if they
@@ -24,8 +25,11 @@ pub fn search(code: Frozen<Code>, limits: Limits) -> Verdict {
     every try_schedule returned run { run.ending == :finished and run.crashes.is_empty() }
   }
 
-  // The count is of the runs that were made, and a run that's shown has what it's shown for.
+  // It only gives up after all the runs that it's allowed, and its count is of those that it made.
+  claim if result is :gave_up { try_schedule.calls.size == limits.max_runs }
   claim if result is :serializable(count) { 0 < count == try_schedule.calls.size }
+
+  // A run that's shown has what it's shown for.
   claim if result is :flagged(run) { not run.violations.is_empty() }
   claim if result is :unfinished(run) { run.ending != :finished }
 
