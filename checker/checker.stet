@@ -103,7 +103,7 @@ pub fn Checker.begin(edit self, thread: Thread) {
 
   spec was = (old @threads)[thread]
   claim @threads == (old @threads).with_item_at(thread, Watched { ..was, depth: was.depth + 1 })
-  claim identical(@run, old @run)
+  claim identical(@run, old @run), @next_compaction == old @next_compaction
 
   @threads[thread].depth += 1
 }
@@ -116,7 +116,7 @@ pub fn Checker.end(edit self, thread: Thread) {
     thread,
     if was.depth == 1 { Watched {} } else { Watched { ..was, depth: was.depth - 1 } },
   )
-  claim identical(@run, old @run)
+  claim identical(@run, old @run), @next_compaction == old @next_compaction
   claim never panics
 
   edit watched = @threads[thread]
@@ -164,7 +164,7 @@ pub fn Checker.compact(edit self) {
 
   claim @history.size()
     < @next_compaction
-    <= 2 * @history.size() + @graph.edge_count + @threads.size + batch_size
+    <= 2 * @history.size() + @graph.edge_count + @threads.size + 2048
 
   horizons = @graph.horizons()
   @history.compact(horizons)

@@ -96,7 +96,7 @@ pub fn Runner.finish(take self) -> Run fails BadSwitch {
 }
 
 fn Runner.outcome(take self) -> Run {
-  claim result.violations == old @violations
+  claim result.violations == old @violations, result.crashes == (old @machine).crashes
   claim result.violations.is_empty() == (old @machine).run().has_serial_order()
 
   ending: Ending = if not @machine.crashes.is_empty() {
