@@ -53,6 +53,7 @@ proof fn stays_ordered<Note: Plain>(
     }
   }
 
+  // What moves goes past all the rest, and keeps its own order.
   prove every past: Access<Note> {
     if run.has(past) {
       next.order.position(run.part(past))
