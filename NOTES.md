@@ -20,6 +20,7 @@
 4. Discarding old nodes never hides a violation.
 5. The checker stays small however long my run is.
 6. A report shows the interleaving responsible, and I can make it happen again.
+7. A search clears my program only if every schedule finishes, with no crash and no violation.
 
 ## Other rules
 - Every cycle of a run passes through a flagged section, but not every section on a cycle is flagged:
@@ -27,7 +28,7 @@
   the latest access that conflicts with it.
 - A run keeps all of its violations, so a Run grows with those. A Checker keeps none.
 - Ending a section that wasn't begun, or naming a thread that a Checker doesn't have, is the caller's
-  bug and panics.
+  bug and panics. So does giving one Checker more than 2^56 accesses.
 - All threads start together. A mutex isn't reentrant, and stays held if its thread ends.
 - A thread crashes if it overflows, divides by zero or unlocks a mutex that it doesn't hold. The
   others go on, and the run's ending is `crashed` whatever else happens. Division rounds toward 0.

@@ -127,16 +127,44 @@ are waiting: 8 µs a step with 1,000 threads on one mutex, and 0.7 ms with 65,53
 program that never ends takes about 45 seconds to use up the default limits.
 
 ## What's proved and what's tested
-**Proved:** the edges of every Violation form a cycle, each joins two conflicting accesses in the
-order of their numbers, and no serial order of the sections keeps them all. The graph's answer is
-checked for that on every report, and one that failed would be a panic. The proofs are checked for
-notes of type Int, and don't look at the note.
+**Proved of a Checker,** for any calls in any order. The proofs keep the whole run
+(checker/recording.stet), and the built program doesn't.
+- A run is flagged if and only if its sections have no serial order that preserves every conflict.
+  That holds after every call, so the first report comes at the very access that rules one out, and
+  neither discarding nodes nor forgetting accesses hides a violation.
+- After that, cutting each section at its reports leaves a serial order, and each report is of a
+  break that the earlier cuts don't mend.
+- A violation's edges form a cycle, which the newest access closes. Each names two accesses that the
+  checker was given, with their sections and notes, that conflict and came in that order.
+- `read` and `write` always return, and `end` doesn't panic, unless you name a thread or end a
+  section that isn't there, run out of memory, or go past 2^56 accesses.
+- Only open sections have nodes. A compaction leaves only accesses that an open section leads to,
+  and at each address at most a write and one read for each thread. Until the next, the history
+  holds at most twice what was left, plus one access for each edge and thread, plus 2,048.
+- A lost update never leaves a run unflagged, and a run of only reads, or of one thread, is never
+  flagged (proved.stet).
 
-**Only tested,** against a plain version that keeps every access and searches for a serial order:
-- The accesses in a report are ones that really happened, in the sections that it says.
-- A run is flagged at the very access that leaves it with no serial order, so discarding nodes hides
-  nothing.
+**Proved of the machine:** each step that reads or writes is passed to the checker with its thread,
+variable and value. A Run has no violations if and only if those accesses have a serial order, and
+its violations name only those accesses. A Run that lists a crash ends as `crashed`. A search
+answers `:flagged` if and only if a run that it tried has a violation. It answers `:serializable`
+or `:gave_up` only if every run that it tried ended as `finished`, and `:gave_up` only after making
+`max_runs` of them.
 
-Other tests show that forgetting accesses changes no report and keeps the checker small, and that a
-search counts the same schedules as trying every thread at every step. The language, the machine and
-the text of reports are tested by examples.
+**Only tested:**
+- That a program means what this page says, including where its sections begin and end and when a
+  thread crashes, and that a run follows its schedule and gets the right ending. Drawn programs are
+  compared step by step with a plain interpreter, as are their traces and the rows of their reports.
+- That a search tries every schedule, once, and that its flagged run has the fewest switches. Its
+  verdicts on drawn programs are compared with all of the interpreter's runs of up to eight steps.
+- Which cycle is reported when an access closes several, and that compacting doesn't change it.
+  Runs of up to a million accesses are compared with a plain graph that forgets nothing.
+- That a schedule repeats its run, and that the loads in the table above stay small. Errors in a
+  program's text and the wording of reports are tested by examples.
+
+**Checked as it runs:** a Checker's threads exist and its sections were begun, and a switch can be
+made. Each cycle is also checked before it's reported, though that's proved never to fail.
+
+The proofs never look at a note, but Stet checks them for one type of note at a time. Here that's
+Int, the machine's Site and those in test/. Your own `stet prove` checks what it needs for yours,
+which takes about 15 seconds the first time.
