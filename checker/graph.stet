@@ -103,7 +103,7 @@ pub fn Graph.discard_node(edit self, thread: Thread) {
   }
 
   @edge_count -= node.links.size
-  node.links.clear()
+  node.links = Map()  // `clear` would keep the memory.
 }
 
 // Whether a path leads from a thread's node to the section of another thread's access.
