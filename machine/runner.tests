@@ -50,6 +50,15 @@ test "a switch that can't be made is refused" {
   }
 }
 
+test "a bad switch is refused even if the run stops at its limit" {
+  (late, early) = (Switch { step: 30, thread: 0 }, Switch { step: 4, thread: 1 })
+
+  // The whole run takes 18 steps.
+  expect run(leaky_counter, :switches([late, early]), 10) fails BadSwitch { switch: early }
+  expect run(leaky_counter, :switches([late]), 18) fails BadSwitch { switch: late }
+  expect run(leaky_counter, :switches([early, late]), 10).ending == :out_of_steps
+}
+
 fn ending(lines: Str) -> Ending { run(lines, :random(1), 4).ending }
 
 test ending {
