@@ -1,12 +1,14 @@
 // Compares the compiler and the machine with the plain interpreter, on drawn programs.
 
-import ../checker/conflict { Access }
+import random
+
+import ../checker/conflict { Access, Thread }
 import ../checker/model { has_serial_order }
 import ./compiler { compile }
 import ./interpreter { Interpreter }
 import ./machine { Cause, Site }
 import ./programs { Drawn, draw }
-import ./runner { Ending, Run, Runner, Schedule }
+import ./runner { Ending, Run, Runner, Schedule, Switch }
 
 fn plainly(access: Access<Site>) -> Access<(Int, Int)> {
   Access { number, section, address, thread, kind, note } = access
@@ -84,4 +86,50 @@ test "the drawn runs have every ending and kind of crash, and plenty are flagged
   }
 
   expect runs.count(run => not run.violations.is_empty()) > 200
+}
+
+// Whether the switches are in order, and each can be made unless the limit cuts the run short
+// first.
+fn can_follow(program: Drawn, switches: [Switch], max_steps: Size) -> Bool {
+  steps = switches.map(switch => switch.step)
+  if steps.any(step => step < 1) or steps != Set.of(steps).keys().sorted() { return false }
+
+  var plain = Interpreter.new(program), taken = 0
+  while taken < max_steps and plain.ready().first() is some(in_turn) {
+    taken += 1
+    thread: Int = switches.first_where(it => it.step == taken)?.thread else in_turn
+    if not plain.ready().has(thread) { return false }
+    _ = plain.step(thread)
+  }
+
+  steps.all(step => step <= taken) or not plain.ready().is_empty()
+}
+
+// Runs a drawn program under drawn switches, and returns whether they were accepted.
+fn checked_switches(seed: Int) -> Bool {
+  var rng = random.new(seed)
+  (program, max_steps) = (draw(seed, 2, 2), rng.below(12))
+  switches = List.filled_by(rng.between(1, 3), _ => Switch {
+    step: rng.below(12),
+    thread: Thread(rng.below(3)),
+  })
+
+  (code, schedule) = (Frozen.of(compile(program.source)), Schedule.switches(switches))
+  run = Runner.new(code, schedule, max_steps).finish() catch refusal {
+    expect not can_follow(program, switches, max_steps) and switches.has(refusal.switch)
+    return false
+  }
+
+  expect can_follow(program, switches, max_steps)
+  expect_same_run(program, run)
+  true
+}
+
+test "any schedule is either followed exactly or refused, whatever the limit" (seed: Int) {
+  _ = checked_switches(seed)
+}
+
+test "the drawn schedules include plenty that are followed and plenty that are refused" {
+  set_time_limit(120s)
+  expect 200 < List.filled_by(1000, seed => checked_switches(seed)).count(it => it) < 800
 }
