@@ -80,7 +80,11 @@ pub fn Runner.new(code: Frozen<Code>, schedule: Schedule, max_steps: Size) -> Ru
 
 // Returns none once the run is over.
 pub fn Runner.step(edit self) -> Step? fails BadSwitch {
-  if @steps == @max_steps { return none }
+  if @steps == @max_steps {
+    @check_unused_switches()
+    return none
+  }
+
   thread = try @choose()
   step = @machine.step(thread)
   @steps += 1
@@ -142,6 +146,18 @@ fn Runner.choose(edit self) -> Thread? fails BadSwitch {
       switches = switches[1..]
       switch.thread
     }
+  }
+}
+
+// A run that's cut short can leave switches unused, but only those for steps that it might yet
+// take.
+fn Runner.check_unused_switches(self) fails BadSwitch {
+  :following(switches) = @scheduler else return
+  is_over = @next_in_turn() is none
+  var previous: Int = @steps
+  for switch in switches {
+    if is_over or switch.step <= previous { fail BadSwitch { switch } }
+    previous = switch.step
   }
 }
 
