@@ -1,23 +1,42 @@
-// Checks that threads which can't take a step add little to the cost of the others' steps.
+// Checks that threads which can't take a step add little to the cost of the others' steps, whatever
+// has stopped them and however the program is run.
 
-import atomicity { Program }
+import atomicity { Limits, Program }
 import unix { Process }
 
-data TooSlow { title: Text, ratio: Int }
+data TooSlow { titles: List<Text> }
 
-// Whichever worker gets the mutex first takes two million steps, and any others wait for it.
-fn program(workers: Int) -> Program {
+const rounds = 1_000_000
+
+// Whichever thread gets the mutex first goes around the loop `rounds` times.
+const work = """
+  lock guard
+  local left = rounds
+  while left > 0
+    left = left - 1
+  end
+  rounds = 0
+  unlock guard
+  """
+
+table Idleness | body: Str {
+  finished     | ""
+  crashed      | "local never = 1 / 0"
+  waiting      | work
+}
+
+type Way = in_turns | at_random | in_a_search
+
+fn crowd(size: Int, idleness: Idleness) -> Program {
+  names = List.filled_by(size, n => "t{n}").join(", ")
   atomicity.compile("""
-    shared rounds = 2000000
+    shared rounds = {rounds}
     mutex guard
-    thread {List.filled_by(workers, n => "w{n}").join(", ")}
-      lock guard
-      local left = rounds
-      while left > 0
-        left = left - 1
-      end
-      rounds = 0
-      unlock guard
+    thread worker
+      {work}
+    end
+    thread {names}
+      {idleness.body}
     end
     """)
 }
@@ -28,14 +47,28 @@ fn used_micros() -> Int {
   user + system
 }
 
-fn micros_to_run(program: Program) -> Int {
+fn micros_to_run(program: Program, way: Way) -> Int {
   start = used_micros()
-  if program.run(:random(1)).steps < 2_000_000 { panic("the worker didn't finish") }
+  is_done = match way {
+    :in_turns => program.run(:switches([])).steps > rounds
+    :at_random => program.run(:random(1)).steps > rounds
+    :in_a_search => program.search(Limits { max_runs: 1, max_steps: rounds }) is :unfinished(_)
+  }
+
+  if not is_done { panic("the loop was cut short") }
   used_micros() - start
 }
 
 fn main() {
-  ratio = micros_to_run(program(2000)) / micros_to_run(program(1))
-  Console.print("waiting threads: {ratio} times as long")
-  if ratio >= 10 { fail TooSlow { title: "waiting threads", ratio } }
+  var titles = List<Text>()
+  for idleness in Idleness.all {
+    for way in Way.all {
+      ratio = micros_to_run(crowd(2000, idleness), way) / micros_to_run(crowd(1, idleness), way)
+      title = "2,000 {idleness} threads, {way}"
+      Console.print("{title}: {ratio} times as long as with one")
+      if ratio >= 10 { titles.push(title) }
+    }
+  }
+
+  if not titles.is_empty() { fail TooSlow { titles } }
 }
