@@ -4,10 +4,13 @@
 // private, so it's run right after the first of them. Going around a loop is a step too, so that no
 // thread can keep the machine forever.
 
+import bitset { BitSet }
+
 import ../checker/checker { Checker }
 import ../checker/conflict { Kind, Thread, Violation }
 import ../checker/recording { Recording }
 import ./code { Code, Instruction, Operation, Operator }
+import ./readiness { Need, Readiness }
 
 // The machine's note on an access: the value read or written, and where that happened in the
 // source and in the compiled code.
@@ -25,12 +28,12 @@ pub table Cause    | message: Str {
 // A thread that crashes stops for good and keeps its mutexes. The others go on.
 pub data Crash { thread: Thread, line: Int, cause: Cause }
 
-type Core { position: Size, locals: List<Int>, stack: List<Int> = [], has_crashed: Bool = false }
+type Core { position: Size, locals: List<Int>, stack: List<Int> = [] }
 
 pub type Machine {
   code: read Code,
   cores: List<Core>,
-  holders: List<Thread?>,  // Of each mutex.
+  readiness: Readiness,
   checker: Checker<Site>,
   pub readonly memory: List<Int>,
   pub readonly crashes: List<Crash> = [],
@@ -48,7 +51,7 @@ pub fn Machine.new(code: Code) -> Machine {
       position: it.position,
       locals: List.filled(it.local_count, 0),
     }),
-    holders: List<Thread?>.filled(code.mutexes.size, none),
+    readiness: Readiness.new(code.threads.size, code.mutexes.size),
     checker: Checker.new(code.threads.size),
     memory: code.variables.map(variable => variable.initial),
   }
@@ -65,10 +68,10 @@ pub fn Machine.has_all_finished(self) -> Bool {
   @cores.all(core => @code.instructions[core.position].operation is :halt)
 }
 
-pub fn Machine.can_step(self, thread: Thread) -> Bool {
-  if thread >= @cores.size or @cores[thread].has_crashed or @has_finished(thread) { return false }
-  if @next_operation(thread) is :lock(mutex) { @holders[mutex] is none } else { true }
-}
+// The threads that can take a step.
+pub fn Machine.ready(self) -> read BitSet { @readiness.threads }
+
+pub fn Machine.can_step(self, thread: Thread) -> Bool { @ready().has(thread) }
 
 pub fn Machine.step(edit self, thread: Thread) -> Step {
   require @can_step(thread)
@@ -99,8 +102,8 @@ pub fn Machine.step(edit self, thread: Thread) -> Step {
       @memory[variable] = site.value
       violation = @checker.write(thread, u64(variable), site)
     }
-    :lock(mutex) => @holders[mutex] = thread
-    :unlock(mutex) => @holders[mutex] = none
+    :lock(mutex) => @readiness.set_holder(mutex, thread)
+    :unlock(mutex) => @readiness.set_holder(mutex, none)
     :repeat(target) => core.position = target
     else => panic("a thread only pauses before a step")
   }
@@ -129,10 +132,18 @@ fn Machine.run_to_step(edit self, thread: Thread) {
   claim identical(@run(), (old self).run()), @checker.access_count == old @checker.access_count
 
   @run_private_code(thread) catch cause {
-    edit core = @cores[thread]
-    core.has_crashed = true
-    @crashes.push(Crash { thread, line: @code.instructions[core.position].line, cause })
+    @crashes.push(Crash { thread, line: @code.instructions[@cores[thread].position].line, cause })
+    @readiness.set_need(thread, :stopped)
+    return
   }
+
+  need: Need = match @next_operation(thread) {
+    :lock(mutex) => :mutex(mutex)
+    :halt => :stopped
+    else => :nothing
+  }
+
+  @readiness.set_need(thread, need)
 }
 
 fn Machine.run_private_code(edit self, thread: Thread) fails Cause {
@@ -155,7 +166,7 @@ fn Machine.run_private_code(edit self, thread: Thread) fails Cause {
       :jump_if_zero(target) => if core.pop() == 0 { next = target }
       :begin => @checker.begin(thread)
       :end => @checker.end(thread)
-      :unlock(mutex) if @holders[mutex] != thread => fail :mutex_not_held
+      :unlock(mutex) if @readiness.holders[mutex] != thread => fail :mutex_not_held
       :read(_) | :write(_) | :lock(_) | :unlock(_) | :repeat(_) | :halt => return
     }
 

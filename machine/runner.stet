@@ -129,13 +129,7 @@ fn Runner.outcome(take self) -> Run {
 fn Runner.choose(edit self) -> Thread? fails BadSwitch {
   in_turn = @next_in_turn()
   match edit @scheduler {
-    :drawing(rng) => {
-      if in_turn is none { return none }
-      loop {
-        thread = Thread(rng.below(@machine.thread_count()))
-        if @machine.can_step(thread) { return thread }
-      }
-    }
+    :drawing(rng) => draw_thread(@machine, edit rng)
     :following(switches) => {
       switch = switches.first() else return in_turn
       if switch.step > @steps + 1 and in_turn is not none { return in_turn }
@@ -162,13 +156,19 @@ fn Runner.check_unused_switches(self) fails BadSwitch {
 }
 
 fn Runner.next_in_turn(self) -> Thread? {
-  for thread in @turn..@machine.thread_count() {
-    if @machine.can_step(Thread(thread)) { return Thread(thread) }
-  }
+  ready = @machine.ready()
+  Thread(try (ready.first_from(@turn) else ready.first_from(0)))
+}
 
-  for thread in 0..@turn {
-    if @machine.can_step(Thread(thread)) { return Thread(thread) }
-  }
+// Each thread that can take a step is as likely as any other.
+fn draw_thread(machine: Machine, edit rng: random.Rng) -> Thread? {
+  count = machine.ready().count()
+  if count == 0 { return none }
 
-  none
+  // Guessing is quicker than listing, unless nearly every guess would miss.
+  if count * 64 < machine.thread_count() { return Thread(machine.ready().list()[rng.below(count)]) }
+  loop {
+    thread = Thread(rng.below(machine.thread_count()))
+    if machine.can_step(thread) { return thread }
+  }
 }

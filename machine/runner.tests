@@ -35,6 +35,29 @@ test "a thread that spins lets the others run" {
   expect run(waiting, :switches([])).ending == :finished
 }
 
+// Three threads, numbered 0, 201 and 402, each do `work`. The others have finished from the start.
+fn among_idle_threads(work: Str) -> Text {
+  idle = ["p", "q"].map(prefix => List.filled_by(200, n => "{prefix}{n}").join(","))
+  "mutex m;thread a;{work};end;thread {idle[0]};end;thread b;{work};end;"
+    + "thread {idle[1]};end;thread c;{work};end"
+}
+
+fn movers(result: Run) -> List<Text> { result.trace().lines().map(row => row.trim().cut(' ').0) }
+
+test "turns pass over hundreds of idle threads, and come around again" {
+  expect movers(run(among_idle_threads("while 1;end"), :switches([]), 7)).join("") == "abcabca"
+
+  // The first thread goes around its loop with the mutex held, while the others wait.
+  locking = among_idle_threads("lock m;local n = 1;while n;n = 0;end;unlock m")
+  expect movers(run(locking, :switches([]))).join("") == "aaabbbccc"
+}
+
+test "a random schedule is fair to a few threads among hundreds of idle ones" {
+  mover = each("a", "b", "c")
+  names = movers(run(among_idle_threads("while 1;end"), :random(1), 3000))
+  expect 900 < names.count(name => name == mover) < 1100
+}
+
 test "a switch that can't be made is refused" {
   switch = each(
     Switch { step: 2, thread: 0 },

@@ -69,9 +69,7 @@ fn try_schedule(
   while not frontier.has_overflowed {
     ready.clear()
     if runner.steps >= last_switch {
-      for thread in 0..code.threads.size {
-        if runner.machine.can_step(Thread(thread)) { ready.push(Thread(thread)) }
-      }
+      for thread in runner.machine.ready().iter() { ready.push(Thread(thread)) }
     }
 
     step = runner.step() else break

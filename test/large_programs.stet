@@ -45,6 +45,11 @@ fn main() {
     run.ending == :finished and run.violations.is_empty() and run.values["count"] == 65_536
   })
 
+  expect_true("the most threads, at random", () => {
+    run = compile(counters(65_536, 1)).run(:random(1))
+    run.ending == :finished and run.violations.is_empty() and run.values["count"] == 65_536
+  })
+
   expect_true("a report for each of many violations", () => {
     run = compile(counters(8, 10_000, "unlock guard\nlock guard")).run(:random(1))
     run.reports().size > 10_000 and run.trace().count("closes a cycle") == run.violations.size
