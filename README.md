@@ -60,7 +60,8 @@ another is part of that one. Taking a lock isn't an access.
 | `compile(source)` | Returns a Program, or fails with a line and a message. |
 | `program.search(Limits { max_runs, max_steps })` | Tries schedules, simplest first. The defaults are 100,000 runs of up to 10,000 steps. Only `:serializable` says that all were tried and passed. |
 | `program.run(:random(seed), max_steps)` | Runs once, picking a thread at random for each step. The default is 100 million steps. |
-| `program.run(:switches([Switch { step: 4, thread: 1 }]))` | Runs once, with the threads taking turns except at those steps. Pass any run's `schedule` to repeat it. |
+| `program.run(:switches([Switch { step: 4, thread: 1 }]))` | Runs once, with the threads taking turns except at those steps. Fails if they're out of order or one can't be made. |
+| `program.run(run.schedule, run.steps)` | Repeats any run. Without `run.steps`, one that was cut short would go further. |
 | `run.violations`, `run.reports()` | Each cycle, as data or as text. Threads and addresses count from 0 as they're declared, and an access's `note` has its `line` and `value`. |
 | `run.trace()` | Every step, locks included. Row n is step n. |
 | `run.ending`, `run.crashes`, `run.values` | Whether it finished, deadlocked, crashed or ran out of steps, and what it left in memory. |
@@ -159,7 +160,7 @@ or `:gave_up` only if every run that it tried ended as `finished`, and `:gave_up
   verdicts on drawn programs are compared with all of the interpreter's runs of up to eight steps.
 - Which cycle is reported when an access closes several, and that compacting doesn't change it.
   Runs of up to a million accesses are compared with a plain graph that forgets nothing.
-- That a schedule repeats its run, and that the loads in the table above stay small. Errors in a
+- That a run's schedule and steps repeat it, and that the loads in the table above stay small. Errors in a
   program's text and the wording of reports are tested by examples.
 
 **Checked as it runs:** a Checker's threads exist and its sections were begun, and a switch can be

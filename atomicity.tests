@@ -56,6 +56,12 @@ test "the trace of a run that was cut short stops where it did" {
       == ["a loops line 3", "a loops line 3"]
 }
 
+test "a flagged run of a program that never ends is repeated by its schedule and steps" {
+  program = compile("shared x = 0\nthread a, b\nwhile 1\natomic s\nx = x + 1\nend\nend\nend")
+  :flagged(run) = program.search() else panic("an increment can be lost")
+  expect run.ending == :out_of_steps and program.run(run.schedule, run.steps) == run
+}
+
 test "a caller's own accesses can be checked and explained" {
   var watcher = Checker<Int>.new(2)
   watcher.begin(0)

@@ -113,7 +113,10 @@ fn checked_verdict(seed: Int) -> Verdict {
   outcomes = every_outcome(Interpreter.new(program), max_steps)
   code = Frozen.of(compile(program.source))
   found = search(code, Limits { max_runs: outcomes.size, max_steps })
-  if found is :flagged(run) | :unfinished(run) { expect_same_run(program, run) }
+  if found is :flagged(run) | :unfinished(run) {
+    expect_same_run(program, run)
+    expect Runner.new(code, run.schedule, run.steps).finish() == run
+  }
 
   if outcomes.filter(it => it.is_flagged).map(it => it.switches).min() is some(fewest) {
     expect found is :flagged(run) and not run.violations.is_empty() and switch_count(run) == fewest
