@@ -10,6 +10,14 @@
 - **What happens after the first violation?** The checker goes on. It treats the flagged section as
   cut in two at the access that closed the cycle, so the same break isn't reported again and a
   separate one still is.
+- **Should a Run stop at some number of violations?** Here it keeps them all, so racing threads that
+  loop forever fill gigabytes before the default `max_steps`. It could end early, or keep the first
+  few and count the rest.
+- **Do thousands of sections have to be open at once?** Here memory then grows with the square of
+  their number, about 550 MB for 4,000 that race, so 65,536 wouldn't fit. That's the price of
+  discarding each node the moment that its section ends.
+- **Should a report have the shortest cycle?** Here it has a real one, which can be long: about 30
+  edges when 1,000 threads race on one counter. Finding the shortest would mean keeping more edges.
 
 ## Rules that must always hold
 1. No false alarms: my run is flagged only if its sections can't be put in a serial order that
@@ -26,14 +34,18 @@
 - Every cycle of a run passes through a flagged section, but not every section on a cycle is flagged:
   only the one whose access closed it. If that access closes several, the report has the one through
   the latest access that conflicts with it.
-- A run keeps all of its violations, so a Run grows with those. A Checker keeps none.
+- A Checker keeps none of its violations.
 - Ending a section that wasn't begun, or naming a thread that a Checker doesn't have, is the caller's
   bug and panics. So does giving one Checker more than 2^56 accesses.
 - All threads start together. A mutex isn't reentrant, and stays held if its thread ends.
 - A thread crashes if it overflows, divides by zero or unlocks a mutex that it doesn't hold. The
   others go on, and the run's ending is `crashed` whatever else happens. Division rounds toward 0.
 - A step is a read, a write, a lock, an unlock or a pass around a loop.
-- A search goes on past a run that didn't finish, in case a later one is flagged. It never clears a
-  program that can spin while it waits, since that has no end of schedules.
+- Switches beyond `max_steps` are left unused, if they're in order and some thread could still step.
+- A search goes on past a run that didn't finish, in case a later one is flagged. If none is, it shows
+  the first that didn't finish, whether or not it tried every schedule. It never clears a program
+  that can spin while it waits, since that has no end of schedules.
 - A name is declared before it's used and can't hide another. A program has at most 65,536 threads,
-  and an expression nests at most 200 deep.
+  and an expression nests less than 200 deep, counting each parenthesis and each operator's right
+  side.
+- A line ends at LF or CR LF. A CR by itself doesn't end a line or a comment.

@@ -122,10 +122,13 @@ the time to make them up.
 | One section left open, leading to 100,000 addresses | 200 to 350 ns an access | 200,000 accesses, 8 edges |
 | The machine, with 8 threads | 80 ns a step | |
 
-Many threads cost more. A checker reserves a bit for each pair of them, n open sections that all lead
-to one another hold about n²/2 edges, and a random schedule takes longer to pick a thread when most
-are waiting: 8 µs a step with 1,000 threads on one mutex, and 0.7 ms with 65,536. A search of a
-program that never ends takes about 45 seconds to use up the default limits.
+Many threads cost more. A checker reserves a bit for each pair of them, and n open sections that all
+lead to one another hold about n²/2 edges: 4,000 threads racing on one variable take about 550 MB.
+Threads that are waiting or finished cost little, though with 65,536 a step can take 5 µs.
+
+Give a program that never ends a smaller `max_steps`. A search of one takes about a minute to use up
+the default limits, and a Run keeps every violation, which over the default 100 million steps is
+2.6 GB for two racing threads and over 8 GB for eight.
 
 ## What's proved and what's tested
 **Proved of a Checker,** for any calls in any order. The proofs keep the whole run
@@ -141,7 +144,8 @@ program that never ends takes about 45 seconds to use up the default limits.
   section that isn't there, run out of memory, or go past 2^56 accesses.
 - Only open sections have nodes. A compaction leaves only accesses that an open section leads to,
   and at each address at most a write and one read for each thread. Until the next, the history
-  holds at most twice what was left, plus one access for each edge and thread, plus 2,048.
+  holds at most twice what was left, plus one access for each edge and thread, plus 2,048. These
+  limits count nodes and accesses, and not bytes.
 - A lost update never leaves a run unflagged, and a run of only reads, or of one thread, is never
   flagged (proved.stet).
 
@@ -150,7 +154,8 @@ variable and value. A Run has no violations if and only if those accesses have a
 its violations name only those accesses. A Run that lists a crash ends as `crashed`. A search
 answers `:flagged` if and only if a run that it tried has a violation. It answers `:serializable`
 or `:gave_up` only if every run that it tried ended as `finished`, and `:gave_up` only after making
-`max_runs` of them.
+`max_runs` of them. A thread can be picked if and only if it hasn't stopped and isn't waiting for a
+held mutex, though that the machine notes each stop, wait and lock is only tested.
 
 **Only tested:**
 - That a program means what this page says, including where its sections begin and end and when a
@@ -160,8 +165,10 @@ or `:gave_up` only if every run that it tried ended as `finished`, and `:gave_up
   verdicts on drawn programs are compared with all of the interpreter's runs of up to eight steps.
 - Which cycle is reported when an access closes several, and that compacting doesn't change it.
   Runs of up to a million accesses are compared with a plain graph that forgets nothing.
-- That a run's schedule and steps repeat it, and that the loads in the table above stay small. Errors in a
-  program's text and the wording of reports are tested by examples.
+- That a run's schedule and steps repeat it, and that drawn switches are followed or else refused.
+- That the loads in the table above stay small, that an ended section's memory is freed, and that
+  idle threads add little to a step's time.
+- Errors in a program's text and the wording of reports, which are tested by examples.
 
 **Checked as it runs:** a Checker's threads exist and its sections were begun, and a switch can be
 made. Each cycle is also checked before it's reported, though that's proved never to fail.
