@@ -1,0 +1,69 @@
+// Checks that a run's memory doesn't grow with its length, whatever its threads keep doing and
+// however it's run. Every load is first run briefly, and no long run may then raise the peak much.
+
+import atomicity { Limits, Program }
+import unix { Process }
+
+data Grew { title: Text, bytes: Int }
+
+const short_run = 100_000
+const long_run = 2_000_000
+
+// Keeping even a byte for each step would take more than this.
+const allowance = 1_000_000
+
+// Going around a loop ends a turn, so this lets others in even when the threads take turns.
+const pause = "if 1;local wait = 1;while wait;wait = 0;end;end"
+
+const lost_update = "atomic s;local seen = x;{pause};x = seen + 1;end"
+
+// Each of the threads repeats `body` forever.
+table Load         | threads: Int | body: Str {
+  racing           | 2            | lost_update
+  crowded          | 32           | lost_update
+  on_several_lines | 4            | "atomic s;x = y + 1;{pause};y = x + 1;{pause};x = x + y % 2;end"
+  in_one_section   | 4            | "atomic s;while 1;x = x + 1;end;end"
+  locked           | 4            | "lock m;{lost_update};unlock m"
+  only_reading     | 4            | "atomic s;while x == y;end;end"
+  beside_a_crash   | 4            | "{lost_update};atomic t;y = y + 1;local n = 1 / (y - 9);end"
+}
+
+type Way = in_turns | at_random | in_a_search
+
+fn program_of(load: Load) -> Program {
+  names = List.filled_by(load.threads, n => "t{n}").join(", ")
+  lines = "shared x = 0;shared y = 0;mutex m;thread {names};while 1;{load.body};end;end"
+  atomicity.compile(lines.replace(";", "\n"))
+}
+
+// Returns the most memory that the process has used so far.
+fn peak_after(load: Load, way: Way, max_steps: Size) -> Int {
+  program = program_of(load)
+  run = match way {
+    :in_turns => program.run(:switches([]), max_steps)
+    :at_random => program.run(:random(1), max_steps)
+    :in_a_search => match program.search(Limits { max_runs: 1, max_steps }) {
+      :flagged(shown) | :unfinished(shown) => shown
+      :gave_up | :serializable(_) => panic("no load ever finishes")
+    }
+  }
+
+  if run.steps != max_steps { panic("the run was cut short") }
+  :ok(_, _, bytes) = Process.resource_usage() else panic("a process can see what it has used")
+  bytes
+}
+
+fn main() {
+  var before = 0
+  for load in Load.all {
+    for way in Way.all { before = peak_after(load, way, short_run) }
+  }
+
+  for load in Load.all {
+    for way in Way.all {
+      (title, bytes) = ("{load}, {way}", peak_after(load, way, long_run) - before)
+      Console.print("{title}: the peak has grown from {before} by {bytes} bytes")
+      if bytes > allowance { fail Grew { title, bytes } }
+    }
+  }
+}
