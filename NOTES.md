@@ -10,9 +10,6 @@
 - **What happens after the first violation?** The checker goes on. It treats the flagged section as
   cut in two at the access that closed the cycle, so the same break isn't reported again and a
   separate one still is.
-- **Should a Run stop at some number of violations?** Here it keeps them all, so racing threads that
-  loop forever fill gigabytes before the default `max_steps`. It could end early, or keep the first
-  few and count the rest.
 - **Do thousands of sections have to be open at once?** Here memory then grows with the square of
   their number, about 550 MB for 4,000 that race, so 65,536 wouldn't fit. That's the price of
   discarding each node the moment that its section ends.
@@ -26,15 +23,19 @@
 3. Each edge in a reported cycle names two accesses that really happened, in that order, and that
    conflict.
 4. Discarding old nodes never hides a violation.
-5. The checker stays small however long my run is.
+5. The checker stays small however long my run is, and so does the run, however many violations it
+   has.
 6. A report shows the interleaving responsible, and I can make it happen again.
 7. A search clears my program only if every schedule finishes, with no crash and no violation.
+8. Every violation is counted, and every line that has one has its first one reported.
 
 ## Other rules
 - Every cycle of a run passes through a flagged section, but not every section on a cycle is flagged:
   only the one whose access closed it. If that access closes several, the report has the one through
   the latest access that conflicts with it.
-- A Checker keeps none of its violations.
+- A Checker returns every violation, and keeps none of them.
+- Asking a run to keep fewer than 1 violation for each line is the caller's bug. It doesn't compile,
+  or panics if the number is only known as the program runs. `KeptPerLine.of(n)` tests one first.
 - Ending a section that wasn't begun, or naming a thread that a Checker doesn't have, is the caller's
   bug and panics. So does giving one Checker more than 2^56 accesses.
 - All threads start together. A mutex isn't reentrant, and stays held if its thread ends.

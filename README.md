@@ -59,12 +59,17 @@ another is part of that one. Taking a lock isn't an access.
 |-|-|
 | `compile(source)` | Returns a Program, or fails with a line and a message. |
 | `program.search(Limits { max_runs, max_steps })` | Tries schedules, simplest first. The defaults are 100,000 runs of up to 10,000 steps. Only `:serializable` says that all were tried and passed. |
-| `program.run(:random(seed), max_steps)` | Runs once, picking a thread at random for each step. The default is 100 million steps. |
+| `program.run(:random(seed), max_steps, kept_per_line)` | Runs once, picking a thread at random for each step. The defaults are 100 million steps, and 100 violations kept for each line. |
 | `program.run(:switches([Switch { step: 4, thread: 1 }]))` | Runs once, with the threads taking turns except at those steps. Fails if they're out of order or one can't be made. |
-| `program.run(run.schedule, run.steps)` | Repeats any run. Without `run.steps`, one that was cut short would go further. |
-| `run.violations`, `run.reports()` | Each cycle, as data or as text. Threads and addresses count from 0 as they're declared, and an access's `note` has its `line` and `value`. |
-| `run.trace()` | Every step, locks included. Row n is step n. |
+| `program.run(run.schedule, run.steps)` | Repeats any run. Without `run.steps`, one that was cut short would go further. If you gave it a `kept_per_line`, give that again too. |
+| `run.violations`, `run.reports()` | Each cycle that was kept, as data or as text, in the order that they happened. Threads and addresses count from 0 as they're declared, and an access's `note` has its `line` and `value`. |
+| `run.violation_count`, `run.line_counts` | How many violations there were, kept or not: in all, and as a `LineCount { line, count }` for each line that has any, in order of line. |
+| `run.trace()` | Every step, locks included. Row n is step n, and is marked if it closes a cycle, kept or not. |
 | `run.ending`, `run.crashes`, `run.values` | Whether it finished, deadlocked, crashed or ran out of steps, and what it left in memory. |
+
+A violation belongs to the line of the access that closes its cycle, whichever thread makes it. A run
+keeps the first `kept_per_line` of each line, so a noisy bug can't crowd out a rare one. That can be
+any number from 1 up, and changes nothing else about the run. A search's runs keep 100.
 
 A program has one statement on each line, and `#` starts a comment.
 
@@ -126,9 +131,10 @@ Many threads cost more. A checker reserves a bit for each pair of them, and n op
 lead to one another hold about n²/2 edges: 4,000 threads racing on one variable take about 550 MB.
 Threads that are waiting or finished cost little, though with 65,536 a step can take 5 µs.
 
-Give a program that never ends a smaller `max_steps`. A search of one takes about a minute to use up
-the default limits, and a Run keeps every violation, which over the default 100 million steps is
-2.6 GB for two racing threads and over 8 GB for eight.
+A Run doesn't grow with its length either: eight threads that race for the default 100 million steps
+take under 2 MB. Its trace does, since that has a row for each step. So give a program that never
+ends a smaller `max_steps` if you want a trace. A search of one takes about a minute to use up the
+default limits.
 
 ## What's proved and what's tested
 **Proved of a Checker,** for any calls in any order. The proofs keep the whole run
@@ -166,8 +172,8 @@ held mutex, though that the machine notes each stop, wait and lock is only teste
 - Which cycle is reported when an access closes several, and that compacting doesn't change it.
   Runs of up to a million accesses are compared with a plain graph that forgets nothing.
 - That a run's schedule and steps repeat it, and that drawn switches are followed or else refused.
-- That the loads in the table above stay small, that an ended section's memory is freed, and that
-  idle threads add little to a step's time.
+- That the loads in the table above stay small, that a Run's memory doesn't grow with its length,
+  that an ended section's memory is freed, and that idle threads add little to a step's time.
 - Errors in a program's text and the wording of reports, which are tested by examples.
 
 **Checked as it runs:** a Checker's threads exist and its sections were begun, and a switch can be

@@ -14,6 +14,7 @@ import ./machine/compiler
 import ./machine/machine
 import ./machine/runner { Runner }
 import ./machine/search
+import ./machine/tally
 import ./checker/recording
 
 pub type Order = conflict.Order
@@ -38,6 +39,8 @@ pub type Schedule = runner.Schedule
 pub type Switch = runner.Switch
 pub type BadSwitch = runner.BadSwitch
 pub type Run = runner.Run
+pub type KeptPerLine = tally.KeptPerLine
+pub type LineCount = tally.LineCount
 pub type Ending = runner.Ending
 pub type Limits = search.Limits
 pub type Verdict = search.Verdict
@@ -51,9 +54,14 @@ pub fn compile(source: Str) -> Program fails SourceError {
 }
 
 // Runs the program once. A run with no violations says nothing about the steps that it didn't take,
-// so look at its `ending` too.
-pub fn Program.run(self, schedule: Schedule, max_steps: Size = 100_000_000) -> Run fails BadSwitch {
-  Runner.new(@code, schedule, max_steps).finish()
+// so look at its `ending` too. It counts every violation, and keeps the first few of each line.
+pub fn Program.run(
+  self,
+  schedule: Schedule,
+  max_steps: Size = 100_000_000,
+  kept_per_line: KeptPerLine = tally.default_kept_per_line,
+) -> Run fails BadSwitch {
+  Runner.new(@code, schedule, max_steps, kept_per_line).finish()
 }
 
 // Looks for a schedule under which a section is broken.

@@ -9,6 +9,7 @@ import ./interpreter { Interpreter }
 import ./machine { Cause, Site }
 import ./programs { Drawn, draw }
 import ./runner { Ending, Run, Runner, Schedule, Switch }
+import ./tally { KeptPerLine, LineCount }
 
 fn plainly(access: Access<Site>) -> Access<(Int, Int)> {
   Access { number, section, address, thread, kind, note } = access
@@ -33,8 +34,23 @@ fn expect_same_reports(run: Run, rows: [Text]) {
   }
 }
 
+// Expects a run to count all the accesses that closed a cycle, and to keep the first of each line.
+fn expect_same_violations(run: Run, cuts: [Access<(Int, Int)>], kept_per_line: Int) {
+  lines = cuts.map(cut => cut.note.0)
+  kept = cuts.filter(cut => {
+    cuts.count(it => it.note.0 == cut.note.0 and it.number < cut.number) < kept_per_line
+  })
+
+  expect run.violations.map(violation => plainly(violation.closing_access())) == kept
+  expect run.violation_count == cuts.size
+  expect run.line_counts == Set.of(lines)
+    .keys()
+    .sorted()
+    .map(line => { LineCount { line, count: lines.count(it => it == line) } })
+}
+
 // Has the interpreter follow a run's trace, and expects the same steps, reports and ending.
-pub fn expect_same_run(program: Drawn, run: Run) {
+pub fn expect_same_run(program: Drawn, run: Run, kept_per_line: Int = 100) {
   var plain = Interpreter.new(program), cuts = List<Access<(Int, Int)>>()
   rows = rows_of(run.trace())
   expect rows.size == run.steps
@@ -55,7 +71,7 @@ pub fn expect_same_run(program: Drawn, run: Run) {
     expect row == expected
   }
 
-  expect run.violations.map(violation => plainly(violation.closing_access())) == cuts
+  expect_same_violations(run, cuts, kept_per_line)
   for edge in run.violations.flat_map(violation => violation.edges) {
     expect plain.accesses.has(plainly(edge.earlier)) and plain.accesses.has(plainly(edge.later))
   }
@@ -64,11 +80,11 @@ pub fn expect_same_run(program: Drawn, run: Run) {
   expect (run.ending, run.crashes, run.values) == (plain.ending(), plain.crashes, plain.values)
 }
 
-fn checked_run(seed: Int, schedule: Schedule) -> Run {
+fn checked_run(seed: Int, schedule: Schedule, kept_per_line: KeptPerLine = 100) -> Run {
   program = draw(seed, 3, 3)
   code = Frozen.of(compile(program.source))
-  run = Runner.new(code, schedule, 50).finish()
-  expect_same_run(program, run)
+  run = Runner.new(code, schedule, 50, kept_per_line).finish()
+  expect_same_run(program, run, kept_per_line)
   run
 }
 
@@ -86,6 +102,14 @@ test "the drawn runs have every ending and kind of crash, and plenty are flagged
   }
 
   expect runs.count(run => not run.violations.is_empty()) > 200
+}
+
+test "a drawn run keeps the first violations of each line, and plenty have more than that" {
+  set_time_limit(120s)
+  kept_per_line = each(1, 2)
+  runs = List.filled_by(500, seed => checked_run(seed, :random(seed), kept_per_line))
+  expect runs.count(run => run.violations.size < run.violation_count and run.line_counts.size > 1)
+    > 20
 }
 
 // Whether the switches are in order, and each can be made unless the limit cuts the run short

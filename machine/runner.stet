@@ -8,6 +8,7 @@ import ../checker/report
 import ./code { Code }
 import ./listing
 import ./machine { Crash, Machine, Site, Step }
+import ./tally { KeptPerLine, LineCount, Tally, default_kept_per_line }
 
 // Gives a step to a thread. Steps count from 1, and threads from 0 in the order they're declared.
 pub data Switch { step: Int, thread: Thread }
@@ -32,13 +33,15 @@ pub type Run {
   pub readonly schedule: Schedule,
   pub readonly steps: Size,
   pub readonly ending: Ending,
-  pub readonly violations: List<Violation<Site>>,
+  pub readonly violations: List<Violation<Site>>,  // The first few of each line, as they happened.
+  pub readonly violation_count: Size,              // Of all of them, whether or not they were kept.
+  pub readonly line_counts: List<LineCount>,       // For each line that has any, in order of line.
   pub readonly crashes: List<Crash>,
   pub readonly values: Map<Text, Int>,  // Of the shared variables, at the end.
 }
   claim (@ending == :crashed) == not @crashes.is_empty()
 
-// Shows the interleaving behind each violation.
+// Shows the interleaving behind each violation that was kept.
 pub fn Run.reports(self) -> List<Text> {
   @violations.map(violation => report.explain(violation, access => listing.label(@code, access)))
 }
@@ -61,21 +64,33 @@ pub type Runner {
   max_steps: Size,
   scheduler: Scheduler,
   turn: Size = 0,  // Where the search for the next thread starts.
-  violations: List<Violation<Site>> = [],
+  tally: Tally,
   pub readonly machine: Machine,
   pub readonly steps: Size = 0,
 }
-  // Every report is kept, and names accesses that the machine made.
-  claim @violations.size == @machine.run().are_flagged.count_of(true)
-  claim every violation in @violations { @machine.run().has_all(violation.edges) }
+  // Every violation is counted, and those that are kept name accesses that the machine made.
+  claim @tally.total == @machine.run().are_flagged.count_of(true)
+  claim every violation in @tally.kept { @machine.run().has_all(violation.edges) }
 
-pub fn Runner.new(code: Frozen<Code>, schedule: Schedule, max_steps: Size) -> Runner {
+pub fn Runner.new(
+  code: Frozen<Code>,
+  schedule: Schedule,
+  max_steps: Size,
+  kept_per_line: KeptPerLine = default_kept_per_line,
+) -> Runner {
   scheduler: Scheduler = match schedule {
     :random(seed) => :drawing(random.new(seed))
     :switches(switches) => :following(switches[..])
   }
 
-  Runner { code, schedule, max_steps, scheduler, machine: Machine.new(code) }
+  Runner {
+    code,
+    schedule,
+    max_steps,
+    scheduler,
+    tally: Tally.new(kept_per_line),
+    machine: Machine.new(code),
+  }
 }
 
 // Returns none once the run is over.
@@ -89,7 +104,7 @@ pub fn Runner.step(edit self) -> Step? fails BadSwitch {
   step = @machine.step(thread)
   @steps += 1
   @turn = Int(thread) + Int(@code.instructions[step.site.position].operation is :repeat(_))
-  if step.violation is some(violation) { @violations.push(violation) }
+  if step.violation is some(violation) { @tally.add(violation) }
   step
 }
 
@@ -100,7 +115,7 @@ pub fn Runner.finish(take self) -> Run fails BadSwitch {
 }
 
 fn Runner.outcome(take self) -> Run {
-  claim result.violations == old @violations, result.crashes == (old @machine).crashes
+  claim result.violations == (old @tally).kept, result.crashes == (old @machine).crashes
   claim result.violations.is_empty() == (old @machine).run().has_serial_order()
 
   ending: Ending = if not @machine.crashes.is_empty() {
@@ -120,7 +135,9 @@ fn Runner.outcome(take self) -> Run {
     schedule: @schedule,
     steps: @steps,
     ending,
-    violations: @violations,
+    violations: @tally.kept,
+    violation_count: @tally.total,
+    line_counts: @tally.line_counts(),
     crashes: @machine.crashes,
     values,
   }

@@ -1,8 +1,9 @@
-// Runs threads that race forever, as a server's workers might, and checks the memory that it takes.
+// Runs threads that race forever, and checks what the run counts and the memory that it takes.
 
-import atomicity
+import atomicity { LineCount }
 import unix { Process }
 
+data Miscounted { threads: Int, count: Int, kept: Int }
 data TooLarge { threads: Int, bytes: Int }
 
 fn race(threads: Int) -> Text {
@@ -19,9 +20,13 @@ fn race(threads: Int) -> Text {
 }
 
 fn main() {
-  for threads in [2, 8] {
+  for (threads, count) in [(2, 972_762), (8, 2_395_460)] {
     run = atomicity.compile(race(threads)).run(:random(1), 10_000_000)
     if run.ending != :out_of_steps { panic("the race never ends") }
+    if (run.violation_count, run.violations.size) != (count, 100)
+        or run.line_counts != [LineCount { line: 5, count }] {
+      fail Miscounted { threads, count: run.violation_count, kept: run.violations.size }
+    }
 
     :ok(_, _, bytes) = Process.resource_usage() else panic("a process can see what it has used")
     Console.print("{threads} threads: a peak of {bytes} bytes")

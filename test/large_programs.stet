@@ -51,7 +51,8 @@ fn main() {
   })
 
   expect_true("a report for each of many violations", () => {
-    run = compile(counters(8, 10_000, "unlock guard\nlock guard")).run(:random(1))
+    run = compile(counters(8, 10_000, "unlock guard\nlock guard"))
+      .run(:random(1), kept_per_line: Int.max_value())
     run.reports().size > 10_000 and run.trace().count("closes a cycle") == run.violations.size
   })
 

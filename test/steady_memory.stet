@@ -7,7 +7,7 @@ import unix { Process }
 data Grew { title: Text, bytes: Int }
 
 const short_run = 100_000
-const long_run = 2_000_000
+const long_run = 4_000_000
 
 // Keeping even a byte for each step would take more than this.
 const allowance = 1_000_000
