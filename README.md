@@ -163,7 +163,13 @@ or `:gave_up` only if every run that it tried ended as `finished`, and `:gave_up
 `max_runs` of them. A thread can be picked if and only if it hasn't stopped and isn't waiting for a
 held mutex, though that the machine notes each stop, wait and lock is only tested.
 
+**Proved of a Run's violations:** every one is counted, in the total and under the line of the access
+that closes it. `line_counts` has just the lines that have any, in order. The run keeps the first of
+each line, up to its limit and in the order that they happened, so a line's first is never lost.
+
 **Only tested:**
+- That a run's limit for each line is the one that you gave, or else 100, that it changes nothing
+  else, and that each violation that's kept has a report.
 - That a program means what this page says, including where its sections begin and end and when a
   thread crashes, and that a run follows its schedule and gets the right ending. Drawn programs are
   compared step by step with a plain interpreter, as are their traces and the rows of their reports.

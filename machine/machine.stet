@@ -121,7 +121,9 @@ spec fn Machine.has_accessed(self, before: Machine, step: Step, kind: Kind, vari
     and access.address == variable
     and step.access == access.number
     and @memory.get(variable) == step.site.value
-    and if step.violation is some(violation) { @run().has_all(violation.edges) }
+    and if step.violation is some(violation) {
+      @run().has_all(violation.edges) and violation.closing_access() == access
+    }
 }
 
 fn Machine.next_operation(self, thread: Thread) -> Operation {

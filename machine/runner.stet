@@ -3,12 +3,12 @@
 import random
 import unicode
 
-import ../checker/conflict { Thread, Violation }
+import ../checker/conflict { Access, Thread, Violation }
 import ../checker/report
 import ./code { Code }
 import ./listing
 import ./machine { Crash, Machine, Site, Step }
-import ./tally { KeptPerLine, LineCount, Tally, default_kept_per_line }
+import ./tally { KeptPerLine, LineCount, Tally, are_counts_of, default_kept_per_line }
 
 // Gives a step to a thread. Steps count from 1, and threads from 0 in the order they're declared.
 pub data Switch { step: Int, thread: Thread }
@@ -70,7 +70,16 @@ pub type Runner {
 }
   // Every violation is counted, and those that are kept name accesses that the machine made.
   claim @tally.total == @machine.run().are_flagged.count_of(true)
+  claim @tally.closers == flagged(@machine.run().accesses, @machine.run().are_flagged)
   claim every violation in @tally.kept { @machine.run().has_all(violation.edges) }
+
+// The accesses that the checker answered with a violation.
+spec fn flagged(accesses: [Access<Site>], are_flagged: [Bool]) -> [Access<Site>] {
+  access = accesses.last() else return []
+  is_flagged = are_flagged.last() else return []
+  earlier = flagged(accesses[..accesses.size - 1], are_flagged[..are_flagged.size - 1])
+  if is_flagged { earlier + [access] } else { earlier }
+}
 
 pub fn Runner.new(
   code: Frozen<Code>,
@@ -116,6 +125,8 @@ pub fn Runner.finish(take self) -> Run fails BadSwitch {
 
 fn Runner.outcome(take self) -> Run {
   claim result.violations == (old @tally).kept, result.crashes == (old @machine).crashes
+  claim result.violation_count == (old @tally).total
+  claim are_counts_of(result.line_counts, (old @tally).closers)
   claim result.violations.is_empty() == (old @machine).run().has_serial_order()
 
   ending: Ending = if not @machine.crashes.is_empty() {
