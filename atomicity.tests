@@ -118,6 +118,44 @@ test "a run can't be asked to keep nothing" {
   expect KeptPerLine.of(each(0, -1, Int.min_value())) is none
 }
 
+const counter = """
+  # a counter
+  shared c = 0
+  thread a, b
+    atomic bump
+      c = c + 1
+    end
+  end
+  """
+
+fn flagged_run(source: Str) -> Run {
+  :flagged(run) = compile(source).search() else panic("a racy program wasn't flagged")
+  run
+}
+
+test "a racy program is flagged in the same words, whichever line ends it has" {
+  ends = each(["\n"], ["\r\n"], ["\r"], ["\n", "\r\n", "\r"])
+  var source = ""
+  for at, line in counter.lines() { source.add("{line}{ends[at % ends.size]}") }
+
+  (run, usual) = (flagged_run(source), flagged_run(counter))
+  expect run.schedule == :switches([Switch { step: 2, thread: 1 }])
+  expect run.violation_count == 1 and run.line_counts == [LineCount { line: 5, count: 1 }]
+  expect run.reports() == usual.reports() and run.trace() == usual.trace()
+}
+
+test "a lone CR ends a comment" {
+  run = flagged_run(counter.replace("c = c + 1", "# add one\rc = c + 1"))
+  expect run.line_counts == [LineCount { line: 6, count: 1 }]
+}
+
+test "an error's line counts each CR, CR LF and LF once" {
+  expect compile("shared x = 0\r\r\n\nshared x = 1") fails SourceError {
+    line: 4,
+    message: "`x` is already declared",
+  }
+}
+
 test "a caller's own accesses can be checked and explained" {
   var watcher = Checker<Int>.new(2)
   watcher.begin(0)
