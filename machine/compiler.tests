@@ -1,3 +1,6 @@
+import random
+
+import ./programs { draw }
 import ./samples { compile_lines }
 
 fn problem(lines: Str) -> Text {
@@ -59,4 +62,59 @@ test "a program that's too deep or has too many threads is refused" {
   names = List.filled_by(65_536, n => "t{n}").join(",")
   expect problem("thread {names};end") == "none"
   expect problem("thread {names}, more;end") == "line 1: there are over 65,536 threads"
+}
+
+type Reading = accepted(Code) | refused(SourceError)
+
+fn reading(source: Str) -> Reading {
+  code = compile(source) catch e { return :refused(e) }
+  :accepted(code)
+}
+
+const extra_lines: List<Text> = ["", "", " \t", "#", "# end", "end", "x = # 1"]
+const line_ends: List<Text> = ["\n", "\r\n", "\r"]
+
+// Adds a few lines to a drawn program, which may be errors, and gives each line any of the ends.
+// Expects the code or the error that it has with LF, down to the numbers of the lines.
+fn checked_line_ends(seed: Int) -> Reading {
+  var rng = random.new(seed), lines = draw(seed, 2, 2).source.split('\n').map(line => "{line}")
+  for _ in 0..rng.below(6) {
+    lines.insert(rng.below(lines.size + 1), extra_lines[rng.below(extra_lines.size)])
+  }
+
+  var source: Text = if rng.chance(0.2) { "\u{feff}" } else { "" }
+  for line in lines {
+    source.add(line)
+
+    // An LF right after a CR would be part of the same line end.
+    first = Int(source.ends_with("\r"))
+    source.add(line_ends[rng.between(first, 2)])
+  }
+
+  found = reading(source)
+  expect found == reading(lines.join("\n"))
+  found
+}
+
+test "a drawn text means the same whichever line ends it's saved with" (seed: Int) {
+  _ = checked_line_ends(seed)
+}
+
+test "the drawn texts include plenty that are accepted and plenty that are refused" {
+  set_time_limit(120s)
+  accepted = List.filled_by(1000, seed => checked_line_ends(seed)).count(it => it is :accepted(_))
+  expect 200 < accepted < 800
+}
+
+test "no other character ends a comment or a line" {
+  set_time_limit(120s)
+  var comment = "#"
+  for number in 0..=0x10ffff {
+    if Char.of(u32(number)) is some(c) and c is not '\n' | '\r' { comment.push_char(c) }
+  }
+
+  expect reading("{comment} x\nthread a\nend") == reading("\nthread a\nend")
+
+  gap = each("\u{b}", "\u{c}", "\u{1e}", "\u{85}", "\u{2028}", "\u{2029}")
+  expect reading("thread a{gap}end") is :refused(e) and e.line == 1
 }
