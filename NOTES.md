@@ -28,6 +28,7 @@
 6. A report shows the interleaving responsible, and I can make it happen again.
 7. A search clears my program only if every schedule finishes, with no crash and no violation.
 8. Every violation is counted, and every line that has one has its first one reported.
+9. My program means the same whichever line ends it's saved with.
 
 ## Other rules
 - Every cycle of a run passes through a flagged section, but not every section on a cycle is flagged:
@@ -49,4 +50,3 @@
 - A name is declared before it's used and can't hide another. A program has at most 65,536 threads,
   and an expression nests less than 200 deep, counting each parenthesis and each operator's right
   side.
-- A line ends at LF or CR LF. A CR by itself doesn't end a line or a comment.

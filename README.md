@@ -71,7 +71,8 @@ A violation belongs to the line of the access that closes its cycle, whichever t
 keeps the first `kept_per_line` of each line, so a noisy bug can't crowd out a rare one. That can be
 any number from 1 up, and changes nothing else about the run. A search's runs keep 100.
 
-A program has one statement on each line, and `#` starts a comment.
+A program has one statement on each line, and `#` starts a comment. A line ends at LF, CR LF or a lone
+CR, in any mix, and at no other character.
 
 | Line | Meaning |
 |-|-|
@@ -180,6 +181,7 @@ each line, up to its limit and in the order that they happened, so a line's firs
 - That a run's schedule and steps repeat it, and that drawn switches are followed or else refused.
 - That the loads in the table above stay small, that a Run's memory doesn't grow with its length,
   that an ended section's memory is freed, and that idle threads add little to a step's time.
+- That a program means the same with any line ends. Drawn texts are compared with their LF versions.
 - Errors in a program's text and the wording of reports, which are tested by examples.
 
 **Checked as it runs:** a Checker's threads exist and its sections were begun, and a switch can be

@@ -47,7 +47,10 @@ type Compiler {
 
 pub fn compile(source: Str) -> Code fails SourceError {
   var compiler = Compiler {}
-  for index, line in source.lines() {
+
+  // `lines` knows LF and CR LF, but not a lone CR.
+  text = source.replace("\r\n", "\n").replace("\r", "\n")
+  for index, line in text.lines() {
     compiler.line = index + 1
     var input = scan.new(line.cut('#').0)
     if input.skip_to_token() is none { continue }
