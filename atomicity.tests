@@ -156,6 +156,15 @@ test "an error's line counts each CR, CR LF and LF once" {
   }
 }
 
+test "a text with no thread is refused, so that one which failed to load isn't cleared" {
+  source = each("", "\u{feff}", "# one\n\n# two\n", "shared x = 0", "\n\nmutex m\n# thread a")
+  expect compile(source) fails SourceError { line: 1, message: "this program declares no thread" }
+}
+
+test "a thread with nothing in it is allowed" {
+  expect compile("thread a\nend").search() == :serializable(1)
+}
+
 test "a caller's own accesses can be checked and explained" {
   var watcher = Checker<Int>.new(2)
   watcher.begin(0)
