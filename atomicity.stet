@@ -47,6 +47,8 @@ pub type Verdict = search.Verdict
 
 // Threads and their shared variables, ready for the simulated machine.
 pub type Program { code: Frozen<Code> }
+  // With nothing to run, a search would clear it.
+  claim not @code.threads.is_empty()
 
 // README.md describes the language.
 pub fn compile(source: Str) -> Program fails SourceError {
