@@ -29,6 +29,7 @@
 7. A search clears my program only if every schedule finishes, with no crash and no violation.
 8. Every violation is counted, and every line that has one has its first one reported.
 9. My program means the same whichever line ends it's saved with.
+10. A text with no thread is refused, so a file that I failed to load is never cleared.
 
 ## Other rules
 - Every cycle of a run passes through a flagged section, but not every section on a cycle is flagged:

@@ -57,7 +57,7 @@ another is part of that one. Taking a lock isn't an access.
 ## The machine
 | Call | What it does |
 |-|-|
-| `compile(source)` | Returns a Program, or fails with a line and a message. |
+| `compile(source)` | Returns a Program, or fails with a line and a message. A text with no thread and no other error fails on line 1. |
 | `program.search(Limits { max_runs, max_steps })` | Tries schedules, simplest first. The defaults are 100,000 runs of up to 10,000 steps. Only `:serializable` says that all were tried and passed. |
 | `program.run(:random(seed), max_steps, kept_per_line)` | Runs once, picking a thread at random for each step. The defaults are 100 million steps, and 100 violations kept for each line. |
 | `program.run(:switches([Switch { step: 4, thread: 1 }]))` | Runs once, with the threads taking turns except at those steps. Fails if they're out of order or one can't be made. |
@@ -78,7 +78,7 @@ CR, in any mix, and at no other character.
 |-|-|
 | `shared x = 0` | Declares a shared 64-bit integer. Each mention of it is a separate read or write. |
 | `mutex m` | Declares a lock. |
-| `thread a, b` … `end` | Declares threads that run the same code. The rest go inside one. |
+| `thread a, b` … `end` | Declares threads that run the same code. The rest go inside one, which may be empty. |
 | `atomic name` … `end` | Marks a section. It's only watched, and doesn't keep other threads out. |
 | `lock m`, `unlock m` | Takes or releases a lock. |
 | `local n = x + 1`, `x = n` | Declares a thread's own variable until the end of the block, or assigns. |
@@ -162,7 +162,8 @@ its violations name only those accesses. A Run that lists a crash ends as `crash
 answers `:flagged` if and only if a run that it tried has a violation. It answers `:serializable`
 or `:gave_up` only if every run that it tried ended as `finished`, and `:gave_up` only after making
 `max_runs` of them. A thread can be picked if and only if it hasn't stopped and isn't waiting for a
-held mutex, though that the machine notes each stop, wait and lock is only tested.
+held mutex, though that the machine notes each stop, wait and lock is only tested. Every Program has
+a thread, because `compile` checks that on every call.
 
 **Proved of a Run's violations:** every one is counted, in the total and under the line of the access
 that closes it. `line_counts` has just the lines that have any, in order. The run keeps the first of

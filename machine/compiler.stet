@@ -66,6 +66,10 @@ pub fn compile(source: Str) -> Code fails SourceError {
     fail SourceError { line: block.line, message: "this block has no `end`" }
   }
 
+  if compiler.code.threads.is_empty() {
+    fail SourceError { line: 1, message: "this program declares no thread" }
+  }
+
   take compiler.code
 }
 

@@ -33,7 +33,9 @@ test "an instruction knows its line and its outermost section" {
 }
 
 test problem {
-  ""                                      => "none"
+  ""                                      => "line 1: this program declares no thread"
+  "thread a;end"                          => "none"
+  ";thread a"                             => "line 2: this block has no `end`"
   "x = 1"                                 => "line 1: expected `shared`, `mutex` or `thread`"
   "shared x"                              => "line 1: expected `=`"
   "shared x = y"                          => "line 1: expected a number"

@@ -85,10 +85,10 @@ test "a bad switch is refused even if the run stops at its limit" {
 fn ending(lines: Str) -> Ending { run(lines, :random(1), 4).ending }
 
 test ending {
-  ""                                       => :finished
-  "shared x = 0;thread a, b;x = x + 1;end" => :finished
+  "thread a;end"                              => :finished
+  "shared x = 0;thread a, b;x = x + 1;end"    => :finished
   "shared x = 0;thread a, b, c;x = x + 1;end" => :out_of_steps
-  "mutex m;thread a;lock m;lock m;end"     => :deadlocked
-  "mutex m;thread a, b;lock m;end"         => :deadlocked
-  "thread a;local x = 1 / 0;end"           => :crashed
+  "mutex m;thread a;lock m;lock m;end"        => :deadlocked
+  "mutex m;thread a, b;lock m;end"            => :deadlocked
+  "thread a;local x = 1 / 0;end"              => :crashed
 }
