@@ -1,20 +1,7 @@
 # Notes
 
 ## Open questions about the spec
-- **Do two uses of one lock conflict?** The spec speaks of conflicting *accesses* and of *harmful*
-  interleavings, so here they don't. A section that takes a lock twice isn't flagged just because
-  another thread took it in between to touch other data.
-- **May the serial order rearrange one thread's sections?** Here it may not: any two accesses of one
-  thread conflict. Otherwise a section could see a thread's second update without its first, and
-  pass.
-- **What happens after the first violation?** The checker goes on. It treats the flagged section as
-  cut in two at the access that closed the cycle, so the same break isn't reported again and a
-  separate one still is.
-- **Do thousands of sections have to be open at once?** Here memory then grows with the square of
-  their number, about 550 MB for 4,000 that race, so 65,536 wouldn't fit. That's the price of
-  discarding each node the moment that its section ends.
-- **Should a report have the shortest cycle?** Here it has a real one, which can be long: about 30
-  edges when 1,000 threads race on one counter. Finding the shortest would mean keeping more edges.
+None.
 
 ## Rules that must always hold
 1. No false alarms: my run is flagged only if its sections can't be put in a serial order that
@@ -34,7 +21,11 @@
 ## Other rules
 - Every cycle of a run passes through a flagged section, but not every section on a cycle is flagged:
   only the one whose access closed it. If that access closes several, the report has the one through
-  the latest access that conflicts with it.
+  the latest access that conflicts with it. That cycle needn't be the shortest.
+- A flagged section is cut in two at the access that closed the cycle, and checking goes on. So the
+  same break isn't reported again, and a separate one still is.
+- Two uses of one lock don't conflict, so a section that takes a lock twice isn't flagged just
+  because another thread took it in between to touch other data.
 - A Checker returns every violation, and keeps none of them.
 - Asking a run to keep fewer than 1 violation for each line is the caller's bug. It doesn't compile,
   or panics if the number is only known as the program runs. `KeptPerLine.of(n)` tests one first.
