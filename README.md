@@ -71,8 +71,8 @@ A violation belongs to the line of the access that closes its cycle, whichever t
 keeps the first `kept_per_line` of each line, so a noisy bug can't crowd out a rare one. That can be
 any number from 1 up, and changes nothing else about the run. A search's runs keep 100.
 
-A program has one statement on each line, and `#` starts a comment. A line ends at LF, CR LF or a lone
-CR, in any mix, and at no other character.
+A program has one statement on each line, and `#` starts a comment. A line ends at LF, CR LF or a
+lone CR, in any mix, and at no other character.
 
 | Line | Meaning |
 |-|-|
@@ -132,10 +132,12 @@ Many threads cost more. A checker reserves a bit for each pair of them, and n op
 lead to one another hold about n²/2 edges: 4,000 threads racing on one variable take about 550 MB.
 Threads that are waiting or finished cost little, though with 65,536 a step can take 5 µs.
 
-A Run doesn't grow with its length either: eight threads that race for the default 100 million steps
-take under 2 MB. Its trace does, since that has a row for each step. So give a program that never
-ends a smaller `max_steps` if you want a trace. A search of one takes about a minute to use up the
-default limits.
+A Run doesn't grow with its length either, only with the lines that have violations. Eight threads
+that race on one line for the default 100 million steps take under 2 MB, and four that race on 5,000
+lines take 200 MB with their reports.
+
+A trace has a row for each step, so give a program that never ends a smaller `max_steps` if you want
+one. A search of such a program takes about a minute to use up the default limits.
 
 ## What's proved and what's tested
 **Proved of a Checker,** for any calls in any order. The proofs keep the whole run
@@ -165,9 +167,10 @@ or `:gave_up` only if every run that it tried ended as `finished`, and `:gave_up
 held mutex, though that the machine notes each stop, wait and lock is only tested. Every Program has
 a thread, because `compile` checks that on every call.
 
-**Proved of a Run's violations:** every one is counted, in the total and under the line of the access
-that closes it. `line_counts` has just the lines that have any, in order. The run keeps the first of
-each line, up to its limit and in the order that they happened, so a line's first is never lost.
+**Proved of a Run's violations:** every one is counted, in the total and under the line of the
+access that closes it. `line_counts` has just the lines that have any, in order. The run keeps the
+earliest of each line, up to its limit and in the order that they happened, so a line's first is
+never lost.
 
 **Only tested:**
 - That a run's limit for each line is the one that you gave, or else 100, that it changes nothing
