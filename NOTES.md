@@ -17,6 +17,12 @@ None.
 8. Every violation is counted, and every line that has one has its first one reported.
 9. My program means the same whichever line ends it's saved with.
 10. A text with no thread is refused, so a file that I failed to load is never cleared.
+11. Skipping schedules hides nothing. A sweep clears my program only if every schedule finishes, with
+    no crash and no violation. If it says that it tried every family, no schedule has a violation.
+12. A thread never passes an await whose condition is false, and is never held at one whose condition
+    is true.
+13. A sweep's memory doesn't grow with the runs that it has made, and threads that never interfere
+    don't multiply its time.
 
 ## Other rules
 - Every cycle of a run passes through a flagged section, but not every section on a cycle is flagged:
@@ -34,11 +40,17 @@ None.
 - All threads start together. A mutex isn't reentrant, and stays held if its thread ends.
 - A thread crashes if it overflows, divides by zero or unlocks a mutex that it doesn't hold. The
   others go on, and the run's ending is `crashed` whatever else happens. Division rounds toward 0.
-- A step is a read, a write, a lock, an unlock or a pass around a loop.
+- A step is a read, a write, an await, a lock, an unlock or a pass around a loop.
+- An await names a variable even on a side of `and` or `or` that's skipped, and always reads it.
+- `await` isn't a reserved word. A line that starts with `await =` is an assignment.
 - Switches beyond `max_steps` are left unused, if they're in order and some thread could still step.
 - A search goes on past a run that didn't finish, in case a later one is flagged. If none is, it shows
   the first that didn't finish, whether or not it tried every schedule. It never clears a program
   that can spin while it waits, since that has no end of schedules.
+- An unfinished sweep shows the first of its runs that didn't finish, even if a later one was cut
+  short and stopped it. A run that's cut short stops it even if that run's ending is `crashed`.
+- A family that deadlocks or crashes counts toward a sweep's limit on runs. Allowed no runs, a sweep
+  gives up.
 - A name is declared before it's used and can't hide another. A program has at most 65,536 threads,
   and an expression nests less than 200 deep, counting each parenthesis and each operator's right
   side.
