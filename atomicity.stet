@@ -35,6 +35,8 @@ pub type SourceError = compiler.SourceError
 pub type Site = machine.Site
 pub type Crash = machine.Crash
 pub type Cause = machine.Cause
+pub type Wait = machine.Wait
+pub type Awaited = machine.Awaited
 pub type Schedule = runner.Schedule
 pub type Switch = runner.Switch
 pub type BadSwitch = runner.BadSwitch

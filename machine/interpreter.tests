@@ -2,7 +2,7 @@
 // the program's tree, and shares no code with the compiler, the machine or the checker.
 
 import ../checker/conflict { Access, Kind, Thread }
-import ./machine { Cause, Crash }
+import ./machine { Awaited, Cause, Crash, Wait }
 import ./programs { Drawn, Expression, Statement }
 import ./runner { Ending }
 
@@ -104,7 +104,7 @@ pub type Interpreter {
   program: read Drawn,
   results: List<List<Int>>,
   upcoming: List<Next> = [],
-  locked: Set<Text> = Set(),
+  holders: Map<Text, Int> = Map(),
   sections: Map<(Int, Int), Int> = Map(),  // The first access of each thread's each visit.
   turn: Int = 0,
   pub readonly values: Map<Text, Int>,
@@ -123,7 +123,7 @@ pub fn Interpreter.new(program: Drawn) -> Interpreter {
 pub fn Interpreter.ready(self) -> List<Int> {
   List.filled_by(@upcoming.size, at => (@turn + at) % @upcoming.size).filter(thread => {
     :step(request, _, _) = @upcoming[thread] else return false
-    not (request is :lock(mutex) and @locked.has(mutex))
+    not (request is :lock(mutex) and @holders.has(mutex))
   })
 }
 
@@ -145,11 +145,11 @@ pub fn Interpreter.step(edit self, thread: Int) -> Text {
       "writes {name} = {value}"
     }
     :lock(mutex) => {
-      @locked.add(mutex)
+      @holders[mutex] = thread
       "locks {mutex}"
     }
     :unlock(mutex) => {
-      @locked.swap_remove(mutex)
+      @holders.swap_remove(mutex)
       "unlocks {mutex}"
     }
     :go_around => "loops"
@@ -166,6 +166,20 @@ pub fn Interpreter.ending(self) -> Ending {
   if not @crashes.is_empty() { return :crashed }
   if @upcoming.all(next => next is :finish) { return :finished }
   if @ready().is_empty() { :deadlocked } else { :out_of_steps }
+}
+
+// Who is listed as waiting if the run is stopped now.
+pub fn Interpreter.waits(self) -> List<Wait> {
+  var waits = List<Wait>()
+  if not @ready().is_empty() { return waits }
+  for thread, next in @upcoming {
+    if next is :step(:lock(mutex), line, _) {
+      awaited = Awaited.mutex(mutex, Thread(@holders[mutex]))
+      waits.push(Wait { thread: Thread(thread), line, awaited })
+    }
+  }
+
+  waits
 }
 
 fn Interpreter.replay(edit self, thread: Int) -> Next {

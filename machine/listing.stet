@@ -3,7 +3,7 @@
 import ../checker/conflict { Access, Thread }
 import ../checker/report { Label }
 import ./code { Code }
-import ./machine { Site, Step }
+import ./machine { Site, Step, Wait }
 
 pub fn label(code: Code, access: Access<Site>) -> Label {
   site = access.note
@@ -34,6 +34,14 @@ pub fn row(code: Code, step: Step) -> List<Text> {
     "line {step.site.line}",
     if step.violation is none { "" } else { "<- closes a cycle" },
   ]
+}
+
+pub fn describe(code: Code, wait: Wait) -> Text {
+  reason = match wait.awaited {
+    :mutex(name, holder) => "waits for {name}, which {code.threads[holder].name} holds"
+  }
+
+  "{code.threads[wait.thread].name}, on line {wait.line}, {reason}"
 }
 
 fn section_name(code: Code, site: Site) -> Text? {

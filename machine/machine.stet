@@ -28,6 +28,11 @@ pub table Cause    | message: Str {
 // A thread that crashes stops for good and keeps its mutexes. The others go on.
 pub data Crash { thread: Thread, line: Int, cause: Cause }
 
+// What a thread is waiting for, by the name that it was declared with.
+pub type Awaited = mutex(name: Text, holder: Thread)
+
+pub data Wait { thread: Thread, line: Int, awaited: Awaited }
+
 type Core { position: Size, locals: List<Int>, stack: List<Int> = [] }
 
 pub type Machine {
@@ -72,6 +77,22 @@ pub fn Machine.has_all_finished(self) -> Bool {
 pub fn Machine.ready(self) -> read BitSet { @readiness.threads }
 
 pub fn Machine.can_step(self, thread: Thread) -> Bool { @ready().has(thread) }
+
+// Lists the threads that haven't stopped and can't take a step, in order.
+pub fn Machine.waits(self) -> List<Wait> {
+  var waits = List<Wait>()
+  for thread, need in @readiness.needs {
+    awaited: Awaited = match need {
+      :mutex(mutex) => :mutex(@code.mutexes[mutex], @readiness.holders[mutex] else continue)
+      :nothing | :stopped => continue
+    }
+
+    line = @code.instructions[@cores[thread].position].line
+    waits.push(Wait { thread: Thread(thread), line, awaited })
+  }
+
+  waits
+}
 
 pub fn Machine.step(edit self, thread: Thread) -> Step {
   require @can_step(thread)

@@ -78,6 +78,7 @@ pub fn expect_same_run(program: Drawn, run: Run, kept_per_line: Int = 100) {
 
   expect_same_reports(run, rows)
   expect (run.ending, run.crashes, run.values) == (plain.ending(), plain.crashes, plain.values)
+  expect run.waits == plain.waits()
 }
 
 fn checked_run(seed: Int, schedule: Schedule, kept_per_line: KeptPerLine = 100) -> Run {

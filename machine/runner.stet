@@ -7,7 +7,7 @@ import ../checker/conflict { Access, Thread, Violation }
 import ../checker/report
 import ./code { Code }
 import ./listing
-import ./machine { Crash, Machine, Site, Step }
+import ./machine { Crash, Machine, Site, Step, Wait }
 import ./tally { KeptPerLine, LineCount, Tally, are_counts_of, default_kept_per_line }
 
 // Gives a step to a thread. Steps count from 1, and threads from 0 in the order they're declared.
@@ -37,6 +37,7 @@ pub type Run {
   pub readonly violation_count: Size,              // Of all of them, whether or not they were kept.
   pub readonly line_counts: List<LineCount>,       // For each line that has any, in order of line.
   pub readonly crashes: List<Crash>,
+  pub readonly waits: List<Wait>,       // Empty unless the run stopped with no thread able to step.
   pub readonly values: Map<Text, Int>,  // Of the shared variables, at the end.
 }
   claim (@ending == :crashed) == not @crashes.is_empty()
@@ -45,6 +46,9 @@ pub type Run {
 pub fn Run.reports(self) -> List<Text> {
   @violations.map(violation => report.explain(violation, access => listing.label(@code, access)))
 }
+
+// Says what each of the threads in `waits` is waiting for.
+pub fn Run.wait_reports(self) -> List<Text> { @waits.map(wait => listing.describe(@code, wait)) }
 
 // Makes the run happen again, and lists every step of it.
 pub fn Run.trace(self) -> Text {
@@ -139,6 +143,7 @@ fn Runner.outcome(take self) -> Run {
     :deadlocked
   }
 
+  waits = if @next_in_turn() is none { @machine.waits() } else { List<Wait>() }
   var values = Map<Text, Int>()
   for at, variable in @code.variables { values[variable.name] = @machine.memory[at] }
   Run {
@@ -150,6 +155,7 @@ fn Runner.outcome(take self) -> Run {
     violation_count: @tally.total,
     line_counts: @tally.line_counts(),
     crashes: @machine.crashes,
+    waits,
     values,
   }
 }

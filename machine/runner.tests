@@ -92,3 +92,18 @@ test ending {
   "mutex m;thread a, b;lock m;end"            => :deadlocked
   "thread a;local x = 1 / 0;end"              => :crashed
 }
+
+fn waiting(lines: Str) -> Text { run(lines, :switches([]), 4).wait_reports().join("; ") }
+
+test "a run that's stuck lists who waits, even for itself or for a thread that has stopped" {
+  expect waiting("mutex m;thread a;lock m;lock m;end") == "a, on line 4, waits for m, which a holds"
+
+  last_line = each("", "local x = 1 / 0")
+  expect waiting("mutex m;thread a, b, c;lock m;{last_line};end")
+    == "b, on line 3, waits for m, which a holds; c, on line 3, waits for m, which a holds"
+}
+
+test "a run that could go on lists nobody, even if a thread has crashed" {
+  last_line = each("", "local x = 1 / 0")
+  expect waiting("mutex m;thread a, b;lock m;{last_line};end;thread c;while 1;end;end") == ""
+}
