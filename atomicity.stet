@@ -9,6 +9,7 @@ import ./checker/checker
 import ./checker/conflict
 import ./checker/graph
 import ./checker/report
+import ./machine/arithmetic
 import ./machine/code { Code }
 import ./machine/compiler
 import ./machine/machine
@@ -34,7 +35,7 @@ pub type Label = report.Label
 pub type SourceError = compiler.SourceError
 pub type Site = machine.Site
 pub type Crash = machine.Crash
-pub type Cause = machine.Cause
+pub type Cause = arithmetic.Cause
 pub type Wait = machine.Wait
 pub type Awaited = machine.Awaited
 pub type Schedule = runner.Schedule

@@ -2,7 +2,8 @@
 // the program's tree, and shares no code with the compiler, the machine or the checker.
 
 import ../checker/conflict { Access, Kind, Thread }
-import ./machine { Awaited, Cause, Crash, Wait }
+import ./arithmetic { Cause }
+import ./machine { Awaited, Crash, Wait }
 import ./programs { Drawn, Expression, Statement }
 import ./runner { Ending }
 

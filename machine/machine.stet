@@ -9,7 +9,8 @@ import bitset { BitSet }
 import ../checker/checker { Checker }
 import ../checker/conflict { Kind, Thread, Violation }
 import ../checker/recording { Recording }
-import ./code { Code, Instruction, Operation, Operator }
+import ./arithmetic { Cause, calculate }
+import ./code { Code, Instruction, Operation }
 import ./readiness { Need, Readiness }
 
 // The machine's note on an access: the value read or written, and where that happened in the
@@ -18,12 +19,6 @@ pub data Site { value: Int, line: Int, position: Size }
 
 // `access` is the access's number, if the step is one.
 pub data Step { thread: Thread, site: Site, access: Int?, violation: Violation<Site>? }
-
-pub table Cause    | message: Str {
-  overflow         | "a result doesn't fit in 64 bits"
-  division_by_zero | "a number is divided by zero"
-  mutex_not_held   | "it unlocks a mutex that it doesn't hold"
-}
 
 // A thread that crashes stops for good and keeps its mutexes. The others go on.
 pub data Crash { thread: Thread, line: Int, cause: Cause }
@@ -198,22 +193,3 @@ fn Machine.run_private_code(edit self, thread: Thread) fails Cause {
 }
 
 fn Core.pop(edit self) -> Int { @stack.pop() else panic("compiled code pushes each operand") }
-
-fn calculate(left: Int, operator: Operator, right: Int) -> Int fails Cause {
-  exact: Int? = match operator {
-    :equal => Int(left == right)
-    :not_equal => Int(left != right)
-    :at_most => Int(left <= right)
-    :at_least => Int(left >= right)
-    :less => Int(left < right)
-    :greater => Int(left > right)
-    :add => left.checked_add(right)
-    :subtract => left.checked_sub(right)
-    :multiply => left.checked_mul(right)
-    :divide | :remainder if right == 0 => fail :division_by_zero
-    :divide => left.checked_div(right)
-    :remainder => if right == -1 { 0 } else { left % right }
-  }
-
-  exact else fail :overflow
-}

@@ -4,9 +4,10 @@ import random
 
 import ../checker/conflict { Access, Thread }
 import ../checker/model { has_serial_order }
+import ./arithmetic { Cause }
 import ./compiler { compile }
 import ./interpreter { Interpreter }
-import ./machine { Cause, Site }
+import ./machine { Site }
 import ./programs { Drawn, draw }
 import ./runner { Ending, Run, Runner, Schedule, Switch }
 import ./tally { KeptPerLine, LineCount }

@@ -1,7 +1,8 @@
 import ../checker/model as plain_checker { has_serial_order }
+import ./arithmetic { Cause }
 import ./compiler { compile }
 import ./interpreter { Interpreter }
-import ./machine { Cause, Machine }
+import ./machine { Machine }
 import ./model { expect_same_run }
 import ./programs { draw }
 import ./runner { Ending }
