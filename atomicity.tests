@@ -172,3 +172,99 @@ test "a caller's own accesses can be checked and explained" {
   violation = watcher.write(0, 0x10, 0) else panic("the update was lost")
   expect explain(violation, access => Label.of(access)).starts_with("thread 0's section 1 did not")
 }
+
+const handoff = """
+  shared ready = 0
+  shared data = 0
+  thread taker
+    atomic take
+      await ready == 1
+      local v = data
+    end
+  end
+  thread giver
+    data = 7
+    ready = 1
+  end
+  """
+
+test "an await is one read, which waits until its condition is true" {
+  program = compile(handoff.replace("ready == 1", each("ready == 1", "ready > 0 and ready < 2")))
+  run = program.run(:switches([]))
+  expect (run.ending, run.steps) == (:finished, 4) and run.waits.is_empty()
+  expect run.trace() == """
+    #1  giver        writes data = 7   line 10
+    #2  giver        writes ready = 1  line 11
+    #3  taker  take  reads ready = 1   line 5
+    #4  taker  take  reads data = 7    line 6
+    """
+
+  expect program.search() == :serializable(1)
+
+  switch = Switch { step: each(1, 2), thread: 0 }
+  expect program.run(:switches([switch])) fails BadSwitch { switch }
+}
+
+const stuck = """
+  shared go = 0
+  mutex m
+  thread a
+    lock m
+    await go
+    unlock m
+  end
+  thread b
+    lock m
+    go = 1
+    unlock m
+  end
+  """
+
+test "a thread keeps its mutex while it awaits, and the deadlock lists both threads" {
+  run = compile(stuck).run(:switches([]))
+  expect (run.ending, run.steps) == (:deadlocked, 1)
+  expect run.waits == [
+    Wait { thread: 0, line: 5, awaited: :variable("go") },
+    Wait { thread: 1, line: 9, awaited: :mutex("m", 0) },
+  ]
+  expect run.wait_reports()
+    == ["a, on line 5, awaits go", "b, on line 9, waits for m, which a holds"]
+}
+
+const pulse = """
+  shared f = 0
+  thread a
+    await f
+  end
+  thread b
+    f = 1
+    f = 0
+  end
+  """
+
+test "a thread goes on waiting if its condition turns false again before it steps" {
+  missed = compile(pulse).run(:switches([]))
+  expect (missed.ending, missed.steps) == (:deadlocked, 2)
+  expect missed.waits == [Wait { thread: 0, line: 3, awaited: :variable("f") }]
+
+  seen = compile(pulse).run(:switches([Switch { step: 2, thread: 0 }]))
+  expect (seen.ending, seen.steps) == (:finished, 3) and seen.waits.is_empty()
+}
+
+test "a condition that would crash lets its thread take the step and crash" {
+  run = compile("shared n = 0\nshared k = 0\nthread a\nawait 10 / n > 1\nend").run(:switches([]))
+  expect (run.ending, run.steps) == (:crashed, 1) and run.waits.is_empty()
+  expect run.crashes == [Crash { thread: 0, line: 4, cause: :division_by_zero }]
+}
+
+test "await can still be a name" {
+  run = compile("shared await = 0\nthread a\nawait = await + 1\nend").run(:switches([]))
+  expect (run.ending, run.steps, run.values["await"]) == (:finished, 2, 1)
+
+  source = each(
+    "shared await = 1;thread a;await await;end",
+    "shared x = 1;thread a;local await = 0;await=1;await x == await;end",
+    "mutex await;thread await;atomic await;lock await;end;end",
+  )
+  expect compile(source.replace(";", "\n")).search() == :serializable(1)
+}

@@ -1,5 +1,7 @@
 // What the simulated machine runs: stack code, and the names that reports need.
 
+import ./condition { Condition }
+
 pub table Operator | symbol: Str | precedence: Int {
   // A symbol comes before any other that's a prefix of it.
   equal            | "=="        | 3
@@ -27,6 +29,8 @@ pub type Operation =
   | end
   | read(Size)   // Pushes a shared variable.
   | write(Size)  // Pops into a shared variable.
+  | await(Size)  // Waits for one of the program's conditions, and pushes its variable.
+  | test(Size)   // Pops that value, and works the condition out in case it crashes.
   | lock(Size)
   | unlock(Size)
   | halt
@@ -41,6 +45,7 @@ pub data Code {
   instructions: List<Instruction> = [],
   variables: List<Variable> = [],
   mutexes: List<Text> = [],
+  conditions: List<Condition> = [],
   sections: List<Text> = [],
   threads: List<ThreadStart> = [],
 }

@@ -4,6 +4,7 @@ import scan { Scanner }
 
 import ../checker/graph { ThreadCount }
 import ./code { Code, Instruction, Operation, Operator, ThreadStart, Variable }
+import ./condition { Condition }
 
 pub data SourceError { line: Int, message: Text }
 
@@ -137,6 +138,8 @@ fn Compiler.statement(edit self, word: Str, edit input: Scanner) {
       @open(:loop_body(start, @reserve_jump()))
     }
     "end" => @close()
+    // This isn't a keyword, since a program may use it as a name.
+    "await" if input.skip_to_token() != '=' => @await(edit input)
     else => {
       if not is_name(word) { fail @error("expected a statement") }
       @assignment(@operations_on(word).1, edit input)
@@ -148,6 +151,19 @@ fn Compiler.assignment(edit self, store: Operation, edit input: Scanner) {
   @symbol("=", edit input)
   @expression(edit input)
   @emit(store)
+}
+
+fn Compiler.await(edit self, edit input: Scanner) {
+  // The condition is compiled apart from the thread's code, since it's all one step.
+  outer = replace(edit @code.instructions, [])
+  @expression(edit input)
+  operations = replace(edit @code.instructions, outer).map(it => it.operation)
+
+  named = Set.of(operations.filter_map(it => if it is :read(index) { some(index) } else { none }))
+  [variable] = named.keys() else fail @error("an `await` has to name exactly one shared variable")
+  @emit(:await(@code.conditions.size))
+  @emit(:test(@code.conditions.size))
+  @code.conditions.push(Condition { variable, operations })
 }
 
 fn Compiler.open(edit self, take construct: Construct) {

@@ -120,3 +120,23 @@ test "no other character ends a comment or a line" {
   gap = each("\u{b}", "\u{c}", "\u{1e}", "\u{85}", "\u{2028}", "\u{2029}")
   expect reading("thread a{gap}end") is :refused(e) and e.line == 1
 }
+
+fn await_problem(line: Str) -> Text {
+  problem("shared n = 0;shared k = 0;mutex m;thread a;local i = 0;{line};end")
+}
+
+test await_problem {
+  "await n > i and n < 9" => "none"
+  "await -n"              => "none"
+  "await(n)"              => "none"
+  "await 1 or n"          => "none"
+  "await 1"               => "line 6: an `await` has to name exactly one shared variable"
+  "await i"               => "line 6: an `await` has to name exactly one shared variable"
+  "await n == k"          => "line 6: an `await` has to name exactly one shared variable"
+  "await n or 0 and k"    => "line 6: an `await` has to name exactly one shared variable"
+  "await"                 => "line 6: expected a value"
+  "await m"               => "line 6: `m` is a mutex, and has no value"
+  "await n = 1"           => "line 6: unexpected `= 1`"
+  "await = 1"             => "line 6: `await` isn't declared"
+  "end;await n"           => "line 7: expected `shared`, `mutex` or `thread`"
+}

@@ -19,6 +19,8 @@ pub fn label(code: Code, access: Access<Site>) -> Label {
 pub fn row(code: Code, step: Step) -> List<Text> {
   action = match code.instructions[step.site.position].operation {
     :read(variable) => "reads {code.variables[variable].name} = {step.site.value}"
+    :await(index) =>
+      "reads {code.variables[code.conditions[index].variable].name} = {step.site.value}"
     :write(variable) => "writes {code.variables[variable].name} = {step.site.value}"
     :lock(mutex) => "locks {code.mutexes[mutex]}"
     :unlock(mutex) => "unlocks {code.mutexes[mutex]}"
@@ -38,6 +40,7 @@ pub fn row(code: Code, step: Step) -> List<Text> {
 
 pub fn describe(code: Code, wait: Wait) -> Text {
   reason = match wait.awaited {
+    :variable(name) => "awaits {name}"
     :mutex(name, holder) => "waits for {name}, which {code.threads[holder].name} holds"
   }
 

@@ -24,7 +24,7 @@ pub data Step { thread: Thread, site: Site, access: Int?, violation: Violation<S
 pub data Crash { thread: Thread, line: Int, cause: Cause }
 
 // What a thread is waiting for, by the name that it was declared with.
-pub type Awaited = mutex(name: Text, holder: Thread)
+pub type Awaited = variable(name: Text) | mutex(name: Text, holder: Thread)
 
 pub data Wait { thread: Thread, line: Int, awaited: Awaited }
 
@@ -35,7 +35,6 @@ pub type Machine {
   cores: List<Core>,
   readiness: Readiness,
   checker: Checker<Site>,
-  pub readonly memory: List<Int>,
   pub readonly crashes: List<Crash> = [],
 }
 
@@ -45,15 +44,15 @@ pub spec fn Machine.run(self) -> Recording<Site> { @checker.run }
 pub fn Machine.new(code: Code) -> Machine {
   claim result.run().accesses.size == 0
 
+  memory = code.variables.map(variable => variable.initial)
   var machine = Machine {
     code,
     cores: code.threads.map(it => Core {
       position: it.position,
       locals: List.filled(it.local_count, 0),
     }),
-    readiness: Readiness.new(code.threads.size, code.mutexes.size),
+    readiness: Readiness.new(code.threads.size, code.mutexes.size, memory),
     checker: Checker.new(code.threads.size),
-    memory: code.variables.map(variable => variable.initial),
   }
 
   for thread in 0..code.threads.size { machine.run_to_step(Thread(thread)) }
@@ -61,6 +60,8 @@ pub fn Machine.new(code: Code) -> Machine {
 }
 
 pub fn Machine.thread_count(self) -> Size { @cores.size }
+
+pub fn Machine.memory(self) -> [Int] { @readiness.memory }
 
 pub fn Machine.has_finished(self, thread: Thread) -> Bool { @next_operation(thread) is :halt }
 
@@ -79,6 +80,8 @@ pub fn Machine.waits(self) -> List<Wait> {
   for thread, need in @readiness.needs {
     awaited: Awaited = match need {
       :mutex(mutex) => :mutex(@code.mutexes[mutex], @readiness.holders[mutex] else continue)
+      :condition(_) if @can_step(Thread(thread)) => continue
+      :condition(condition) => :variable(@code.variables[condition.variable].name)
       :nothing | :stopped => continue
     }
 
@@ -92,14 +95,21 @@ pub fn Machine.waits(self) -> List<Wait> {
 pub fn Machine.step(edit self, thread: Thread) -> Step {
   require @can_step(thread)
 
-  // The checker is told of each read and write, and of nothing else. Only a write changes memory.
+  // The checker is told of each read, await and write, and of nothing else.
   claim match (old self).next_operation(thread) {
-    :read(variable) => @has_accessed(old self, result, :read, variable) and @memory == old @memory
+    :read(variable) => @has_accessed(old self, result, :read, variable)
+    :await(index) => @has_accessed(old self, result, :read, @code.conditions[index].variable)
     :write(variable) => @has_accessed(old self, result, :write, variable)
-      and @memory == (old @memory).with_item_at(variable, result.site.value)
-    else =>
-      identical(@run(), (old self).run()) and result.violation is none and @memory == old @memory
+    else => identical(@run(), (old self).run()) and result.violation is none
   }
+
+  // Only a write changes memory.
+  claim @memory()
+    == if (old self).next_operation(thread) is :write(variable) {
+      (old self).memory().with_item_at(variable, result.site.value)
+    } else {
+      (old self).memory()
+    }
 
   claim result.thread == thread
 
@@ -109,13 +119,19 @@ pub fn Machine.step(edit self, thread: Thread) -> Step {
   core.position += 1
   match operation {
     :read(variable) => {
-      site.value = @memory[variable]
+      site.value = @readiness.memory[variable]
+      core.stack.push(site.value)
+      violation = @checker.read(thread, u64(variable), site)
+    }
+    :await(index) => {
+      variable = @code.conditions[index].variable
+      site.value = @readiness.memory[variable]
       core.stack.push(site.value)
       violation = @checker.read(thread, u64(variable), site)
     }
     :write(variable) => {
       site.value = core.pop()
-      @memory[variable] = site.value
+      @readiness.set_value(variable, site.value)
       violation = @checker.write(thread, u64(variable), site)
     }
     :lock(mutex) => @readiness.set_holder(mutex, thread)
@@ -125,7 +141,8 @@ pub fn Machine.step(edit self, thread: Thread) -> Step {
   }
 
   @run_to_step(thread)
-  access: Int? = if operation is :read(_) | :write(_) { @checker.access_count } else { none }
+  is_access = operation is :read(_) | :await(_) | :write(_)
+  access: Int? = if is_access { @checker.access_count } else { none }
   Step { thread, site, access, violation }
 }
 
@@ -136,7 +153,7 @@ spec fn Machine.has_accessed(self, before: Machine, step: Step, kind: Kind, vari
     and (access.thread, access.kind, access.note) == (step.thread, kind, step.site)
     and access.address == variable
     and step.access == access.number
-    and @memory.get(variable) == step.site.value
+    and @memory().get(variable) == step.site.value
     and if step.violation is some(violation) {
       @run().has_all(violation.edges) and violation.closing_access() == access
     }
@@ -157,6 +174,7 @@ fn Machine.run_to_step(edit self, thread: Thread) {
 
   need: Need = match @next_operation(thread) {
     :lock(mutex) => :mutex(mutex)
+    :await(index) => :condition(@code.conditions[index].with_locals(@cores[thread].locals))
     :halt => :stopped
     else => :nothing
   }
@@ -182,10 +200,11 @@ fn Machine.run_private_code(edit self, thread: Thread) fails Cause {
       }
       :jump(target) => next = target
       :jump_if_zero(target) => if core.pop() == 0 { next = target }
+      :test(index) => _ = @code.conditions[index].with_locals(core.locals).evaluate(core.pop())
       :begin => @checker.begin(thread)
       :end => @checker.end(thread)
       :unlock(mutex) if @readiness.holders[mutex] != thread => fail :mutex_not_held
-      :read(_) | :write(_) | :lock(_) | :unlock(_) | :repeat(_) | :halt => return
+      :read(_) | :await(_) | :write(_) | :lock(_) | :unlock(_) | :repeat(_) | :halt => return
     }
 
     core.position = next

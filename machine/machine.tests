@@ -5,7 +5,7 @@ fn value_of(expression: Str) -> Text {
   code = compile_lines("shared x = 6;thread a;x = {expression};end") catch e { return "{e}" }
   var machine = Machine.new(code)
   while machine.can_step(0) { _ = machine.step(0) }
-  if machine.crashes.first() is some(crash) { crash.cause.name } else { "{machine.memory[0]}" }
+  if machine.crashes.first() is some(crash) { crash.cause.name } else { "{machine.memory()[0]}" }
 }
 
 test value_of {
@@ -41,7 +41,7 @@ test "an update is lost though every access is locked, and the write that loses 
   turns: List<Thread> = [0, 0, 0, 1, 1, 1, 1, 1, 1, 0, 0, 0]
   flagged = turns.map(thread => machine.step(thread).violation is not none)
   expect flagged.find(true) == 10 and flagged.count(it => it) == 1
-  expect machine.memory == [1] and machine.has_finished(0) and machine.has_finished(1)
+  expect machine.memory() == [1] and machine.has_finished(0) and machine.has_finished(1)
 }
 
 test "a mutex keeps other threads out, and isn't a conflict by itself" {
@@ -92,7 +92,7 @@ test "loops and branches nest" {
 
   var machine = Machine.new(code)
   while machine.can_step(0) { _ = machine.step(0) }
-  expect machine.memory == [27, 111, 9232] and machine.has_finished(0)
+  expect machine.memory() == [27, 111, 9232] and machine.has_finished(0)
 }
 
 test "a loop that touches nothing shared still takes steps" {

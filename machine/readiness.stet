@@ -1,24 +1,32 @@
-// Keeps track of who holds each mutex, and so of the threads that can take a step. Those are kept
-// as bits, so that a schedule can pass over the others 64 at a time.
+// Keeps track of who holds each mutex and what each variable holds, and so of the threads that can
+// take a step. Those are kept as bits, so that a schedule can pass over the others 64 at a time.
 
 import bitset { BitSet }
 
 import ../checker/conflict { Thread }
+import ./condition { Condition }
 
 // What a thread's next step needs. A thread has `stopped` if it has finished or crashed.
-pub type Need = nothing | mutex(Size) | stopped
+pub type Need = nothing | mutex(Size) | condition(Condition) | stopped
 
 pub type Readiness {
   waiters: List<BitSet>,  // For each mutex, the threads whose next step is to lock it.
+  // For each variable, the threads whose next step is to await it. They're grouped by condition, so
+  // that a write works each one out once, however many threads share it.
+  watchers: List<Map<Condition, BitSet>>,
   pub readonly needs: List<Need>,
   pub readonly holders: List<Thread?>,
+  pub readonly memory: List<Int>,
   pub readonly threads: BitSet = BitSet.new(),
 }
-  // A thread is ready unless it has stopped, or is waiting for a mutex that's held.
+  // A thread is ready unless it has stopped, is waiting for a mutex that's held, or is awaiting a
+  // condition that's false of the present value.
   claim every thread: Int {
     @threads.has(thread) == match @needs.get(thread) {
       some(:nothing) => true
       some(:mutex(mutex)) => @holders.get(mutex) is some(none)
+      some(:condition(condition)) =>
+        @memory.get(condition.variable) is some(value) and condition.lets_pass(value)
       some(:stopped) | none => false
     }
   }
@@ -31,30 +39,68 @@ pub type Readiness {
   }
 
 // No thread is ready until it's given a need.
-pub fn Readiness.new(threads: Size, mutexes: Size) -> Readiness {
+pub fn Readiness.new(threads: Size, mutexes: Size, take memory: List<Int>) -> Readiness {
   Readiness {
     waiters: List.filled(mutexes, BitSet.new()),
+    watchers: List.filled_by(memory.size, _ => Map<Condition, BitSet>()),
     needs: List.filled(threads, Need.stopped),
     holders: List<Thread?>.filled(mutexes, none),
+    memory,
   }
 }
 
-pub fn Readiness.set_need(edit self, thread: Thread, need: Need) {
-  claim @needs == (old @needs).with_item_at(thread, need), @holders == old @holders
+pub inline fn Readiness.set_need(edit self, thread: Thread, take need: Need) {
+  claim @needs == (old @needs).with_item_at(thread, old need)
+  claim @holders == old @holders, @memory == old @memory
 
-  if replace(edit @needs[thread], need) is :mutex(mutex) { @waiters[mutex].remove(thread) }
-  if need is :mutex(mutex) { @waiters[mutex].add(thread) }
-  is_ready = need is :nothing or (need is :mutex(mutex) and @holders[mutex] is none)
+  match @needs[thread] {
+    :nothing if need is :nothing => return  // Most steps go this way.
+    :mutex(mutex) => @waiters[mutex].remove(thread)
+    :condition(condition) => leave(edit @watchers[condition.variable], condition, thread)
+    :nothing | :stopped => {}
+  }
+
+  is_ready = match need {
+    :nothing => true
+    :mutex(mutex) => {
+      @waiters[mutex].add(thread)
+      @holders[mutex] is none
+    }
+    :condition(condition) => {
+      @watchers[condition.variable].get_or_insert(condition, BitSet.new()).add(thread)
+      condition.lets_pass(@memory[condition.variable])
+    }
+    :stopped => false
+  }
+
+  @needs[thread] = need
   if is_ready { @threads.add(thread) } else { @threads.remove(thread) }
 }
 
+// A group goes with its last thread, or a long run would keep every condition that it had awaited.
+fn leave(edit groups: Map<Condition, BitSet>, condition: Condition, thread: Thread) {
+  groups[condition].remove(thread)
+  if groups[condition].is_empty() { groups.swap_remove(condition) }
+}
+
 pub fn Readiness.set_holder(edit self, mutex: Size, holder: Thread?) {
-  claim @holders == (old @holders).with_item_at(mutex, holder), @needs == old @needs
+  claim @holders == (old @holders).with_item_at(mutex, holder)
+  claim @needs == old @needs, @memory == old @memory
 
   @holders[mutex] = holder
   if holder is none {
     @threads.add_all(@waiters[mutex])
   } else {
     @threads.remove_all(@waiters[mutex])
+  }
+}
+
+pub fn Readiness.set_value(edit self, variable: Size, value: Int) {
+  claim @memory == (old @memory).with_item_at(variable, value)
+  claim @needs == old @needs, @holders == old @holders
+
+  @memory[variable] = value
+  for condition, group in @watchers[variable] {
+    if condition.lets_pass(value) { @threads.add_all(group) } else { @threads.remove_all(group) }
   }
 }

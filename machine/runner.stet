@@ -14,7 +14,7 @@ import ./tally { KeptPerLine, LineCount, Tally, are_counts_of, default_kept_per_
 pub data Switch { step: Int, thread: Thread }
 
 // With `switches`, the threads take turns wherever no switch says otherwise. A turn lasts until the
-// thread finishes, waits for a mutex or goes around a loop.
+// thread finishes, has to wait or goes around a loop.
 pub type Schedule = random(Int) | switches(List<Switch>)
 
 // A switch that's out of order, or whose thread can't take that step.
@@ -145,7 +145,7 @@ fn Runner.outcome(take self) -> Run {
 
   waits = if @next_in_turn() is none { @machine.waits() } else { List<Wait>() }
   var values = Map<Text, Int>()
-  for at, variable in @code.variables { values[variable.name] = @machine.memory[at] }
+  for at, variable in @code.variables { values[variable.name] = @machine.memory()[at] }
   Run {
     code: @code,
     schedule: @schedule,

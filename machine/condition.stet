@@ -1,0 +1,44 @@
+// The condition of an await, which has to be worked out before its thread takes the step.
+
+import ./arithmetic { Cause, calculate }
+import ./code { Operation }
+
+// The operations are those of an expression, and its jumps count from the first of them. Every
+// `:read` among them is of `variable`, and gives the same value.
+pub data Condition { variable: Size, operations: List<Operation> }
+
+// Fills in a thread's locals, which can't change while it waits.
+pub fn Condition.with_locals(self, locals: [Int]) -> Condition {
+  operations = @operations.map(it => if it is :load(local) { :push(locals[local]) } else { it })
+  Condition { variable: @variable, operations }
+}
+
+// Whether a thread can take the step while the variable has this value. If working the condition
+// out would crash, the thread takes the step so that it can crash.
+pub fn Condition.lets_pass(self, value: Int) -> Bool {
+  answer = @evaluate(value) catch _ { return true }
+  answer != 0
+}
+
+pub fn Condition.evaluate(self, value: Int) -> Int fails Cause {
+  var stack = List<Int>(), position: Size = 0
+  while @operations.get(position) is some(operation) {
+    position += 1
+    match operation {
+      :push(number) => stack.push(number)
+      :read(_) => stack.push(value)
+      :apply(operator) => {
+        right = pop(edit stack)
+        left = pop(edit stack)
+        stack.push(calculate(left, operator, right))
+      }
+      :jump(target) => position = target
+      :jump_if_zero(target) => if pop(edit stack) == 0 { position = target }
+      else => panic("a condition is an expression, and its locals have been filled in")
+    }
+  }
+
+  pop(edit stack)
+}
+
+fn pop(edit stack: List<Int>) -> Int { stack.pop() else panic("compiled code pushes each operand") }
