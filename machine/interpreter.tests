@@ -7,7 +7,13 @@ import ./machine { Awaited, Crash, Wait }
 import ./programs { Drawn, Expression, Statement }
 import ./runner { Ending }
 
-pub type Request = read(Text) | write(Text, Int) | lock(Text) | unlock(Text) | go_around
+pub type Request =
+  | read(Text)
+  | await(Text)
+  | write(Text, Int)
+  | lock(Text)
+  | unlock(Text)
+  | go_around
 
 // `visit` counts the outermost sections that the thread has begun.
 pub data Section { name: Text, visit: Int }
@@ -24,6 +30,7 @@ type Replay {
   held: Set<Text> = Set(),
   section: Section? = none,
   visits: Int = 0,
+  is_refused: Bool = false,  // Whether an await was given a value that makes its condition false.
 }
 
 fn Replay.step(edit self, take request: Request, line: Int) -> Int fails Next {
@@ -38,6 +45,13 @@ fn Replay.run(edit self, body: [Statement]) fails Next {
       :assign(name, expression) => {
         value = @evaluate(expression, line)
         if @shared.has(name) { _ = @step(:write(name, value), line) } else { @locals[name] = value }
+      }
+      :await(name, condition) => {
+        // While the condition is worked out, the variable is like a local.
+        value = @step(:await(name), line)
+        @locals[name] = value
+        if @evaluate(condition, line) == 0 { @is_refused = true }
+        @locals.swap_remove(name)
       }
       :lock(mutex) => {
         _ = @step(:lock(mutex), line)
@@ -69,7 +83,7 @@ fn Replay.run(edit self, body: [Statement]) fails Next {
 fn Replay.evaluate(edit self, expression: Expression, line: Int) -> Int fails Next {
   exact: i128 = match expression {
     :number(number) => number
-    :name(name) => if @shared.has(name) { @step(:read(name), line) } else { @locals[name] }
+    :name(name) => if @locals.has(name) { @locals[name] } else { @step(:read(name), line) }
     :negation(operand) => -i128(@evaluate(operand, line))
     :binary(left, symbol, right) => {
       a = @evaluate(left, line)
@@ -124,8 +138,19 @@ pub fn Interpreter.new(program: Drawn) -> Interpreter {
 pub fn Interpreter.ready(self) -> List<Int> {
   List.filled_by(@upcoming.size, at => (@turn + at) % @upcoming.size).filter(thread => {
     :step(request, _, _) = @upcoming[thread] else return false
-    not (request is :lock(mutex) and @holders.has(mutex))
+    match request {
+      :lock(mutex) => not @holders.has(mutex)
+      :await(name) => not @would_refuse(thread, @values[name])
+      else => true
+    }
   })
+}
+
+fn Interpreter.would_refuse(self, thread: Int, value: Int) -> Bool {
+  results = @results[thread] + [value]
+  var replay = Replay { shared: @program.variables, results }
+  replay.run(@program.threads[thread]) catch _ {}
+  replay.is_refused
 }
 
 // Takes a step, and returns the words of its row in a trace.
@@ -135,7 +160,7 @@ pub fn Interpreter.step(edit self, thread: Int) -> Text {
   :step(request, line, section) = copy @upcoming[thread] else panic("it's ready")
   var result = 0, number: Text = ""
   action = match request {
-    :read(name) => {
+    :read(name) | :await(name) => {
       result = @values[name]
       number = @record(thread, :read, name, line, section)
       "reads {name} = {result}"
@@ -174,10 +199,14 @@ pub fn Interpreter.waits(self) -> List<Wait> {
   var waits = List<Wait>()
   if not @ready().is_empty() { return waits }
   for thread, next in @upcoming {
-    if next is :step(:lock(mutex), line, _) {
-      awaited = Awaited.mutex(mutex, Thread(@holders[mutex]))
-      waits.push(Wait { thread: Thread(thread), line, awaited })
+    :step(request, line, _) = next else continue
+    awaited: Awaited = match request {
+      :lock(mutex) => :mutex(mutex, Thread(@holders[mutex]))
+      :await(name) => :variable(name)
+      else => panic("nothing else can hold a thread up")
     }
+
+    waits.push(Wait { thread: Thread(thread), line, awaited })
   }
 
   waits

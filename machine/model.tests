@@ -82,8 +82,13 @@ pub fn expect_same_run(program: Drawn, run: Run, kept_per_line: Int = 100) {
   expect run.waits == plain.waits()
 }
 
-fn checked_run(seed: Int, schedule: Schedule, kept_per_line: KeptPerLine = 100) -> Run {
-  program = draw(seed, 3, 3)
+fn checked_run(
+  seed: Int,
+  schedule: Schedule,
+  kept_per_line: KeptPerLine = 100,
+  has_awaits: Bool = false,
+) -> Run {
+  program = draw(seed, 3, 3, has_awaits)
   code = Frozen.of(compile(program.source))
   run = Runner.new(code, schedule, 50, kept_per_line).finish()
   expect_same_run(program, run, kept_per_line)
@@ -91,8 +96,25 @@ fn checked_run(seed: Int, schedule: Schedule, kept_per_line: KeptPerLine = 100) 
 }
 
 test "a drawn program runs as the interpreter runs it" (seed: Int) {
-  _ = checked_run(seed, :random(seed))
-  _ = checked_run(seed, :switches([]))
+  has_awaits = each(false, true)
+  _ = checked_run(seed, :random(seed), has_awaits: has_awaits)
+  _ = checked_run(seed, :switches([]), has_awaits: has_awaits)
+}
+
+test "drawn awaits are often passed, often wait for good, and sometimes crash" {
+  set_time_limit(120s)
+  var passed = 0, stuck = 0, crashed = 0
+  for seed in 0..1000 {
+    run = checked_run(seed, :random(seed), has_awaits: true)
+    source = draw(seed, 3, 3, has_awaits: true).source
+    is_await = source.lines().map(line => line.starts_with("await"))
+    lines = rows_of(run.trace()).filter_map(row => row.cut_last(' ').1?.to_int())
+    passed += Int(lines.any(line => is_await[line - 1]))
+    stuck += Int(run.waits.any(wait => wait.awaited is :variable(_)))
+    crashed += Int(run.crashes.any(crash => is_await[crash.line - 1]))
+  }
+
+  expect passed > 300 and stuck > 300 and crashed > 30
 }
 
 test "the drawn runs have every ending and kind of crash, and plenty are flagged" {
@@ -132,9 +154,9 @@ fn can_follow(program: Drawn, switches: [Switch], max_steps: Size) -> Bool {
 }
 
 // Runs a drawn program under drawn switches, and returns whether they were accepted.
-fn checked_switches(seed: Int) -> Bool {
+fn checked_switches(seed: Int, has_awaits: Bool = false) -> Bool {
   var rng = random.new(seed)
-  (program, max_steps) = (draw(seed, 2, 2), rng.below(12))
+  (program, max_steps) = (draw(seed, 2, 2, has_awaits), rng.below(12))
   switches = List.filled_by(rng.between(1, 3), _ => Switch {
     step: rng.below(12),
     thread: Thread(rng.below(3)),
@@ -152,7 +174,7 @@ fn checked_switches(seed: Int) -> Bool {
 }
 
 test "any schedule is either followed exactly or refused, whatever the limit" (seed: Int) {
-  _ = checked_switches(seed)
+  _ = checked_switches(seed, each(false, true))
 }
 
 test "the drawn schedules include plenty that are followed and plenty that are refused" {

@@ -10,6 +10,7 @@ pub type Expression =
 
 pub type Action =
   | assign(Text, Expression)
+  | await(Text, Expression)  // With the one shared variable that it names.
   | lock(Text)
   | unlock(Text)
   | section(Text, List<Statement>)
@@ -34,8 +35,8 @@ const variables: List<Text> = ["x", "y"]
 const mutexes: List<Text> = ["m", "n"]
 
 // Each thread has up to `length` statements at its top level, and they nest `depth` deep.
-pub fn draw(seed: Int, length: Int, depth: Int) -> Drawn {
-  var writer = Writer { rng: random.new(seed) }, threads = List<List<Statement>>()
+pub fn draw(seed: Int, length: Int, depth: Int, has_awaits: Bool = false) -> Drawn {
+  var writer = Writer { rng: random.new(seed), has_awaits }, threads = List<List<Statement>>()
   initial = Map.of(variables, name => (name, writer.number()))
   for name, value in initial { _ = writer.add("shared {name} = {value}") }
   for name in mutexes { _ = writer.add("mutex {name}") }
@@ -52,7 +53,7 @@ pub fn draw(seed: Int, length: Int, depth: Int) -> Drawn {
   Drawn { source: writer.lines.join("\n"), variables: initial, threads }
 }
 
-type Writer { rng: random.Rng, lines: List<Text> = [], locals: List<Text> = [] }
+type Writer { rng: random.Rng, has_awaits: Bool, lines: List<Text> = [], locals: List<Text> = [] }
 
 // Returns the line's number.
 fn Writer.add(edit self, line: Str) -> Int {
@@ -76,6 +77,7 @@ fn Writer.block(edit self, length: Int, depth: Int) -> List<Statement> {
 }
 
 fn Writer.add_to(edit self, edit body: List<Statement>, length: Int, depth: Int) {
+  if @has_awaits and @rng.chance(0.2) { @add_await(edit body) }
   line = @lines.size + 1
   value = @expression(2)
   match @rng.below(if depth == 0 { 10 } else { 30 }) {
@@ -127,15 +129,26 @@ fn Writer.add_to(edit self, edit body: List<Statement>, length: Int, depth: Int)
   }
 }
 
-fn Writer.expression(edit self, depth: Int) -> Expression {
+fn Writer.add_await(edit self, edit body: List<Statement>) {
+  variable = @pick(variables)
+  loop {
+    condition = @expression(2, [variable])
+    if not text_of(condition).contains(variable) { continue }
+    line = @add("await {text_of(condition)}")
+    body.push(Statement { line, action: :await(variable, condition) })
+    return
+  }
+}
+
+fn Writer.expression(edit self, depth: Int, shared: [Text] = variables) -> Expression {
   match @rng.below(if depth == 0 { 6 } else { 12 }) {
     0..=2 => :number(@number())
-    3..=5 => :name(@pick(variables + @locals))
-    6 => :negation(Frozen.of(@expression(depth - 1)))
+    3..=5 => :name(@pick(shared + @locals))
+    6 => :negation(Frozen.of(@expression(depth - 1, shared)))
     else => {
-      left = Frozen.of(@expression(depth - 1))
+      left = Frozen.of(@expression(depth - 1, shared))
       symbol = @pick(levels[@rng.below(levels.size)])
-      :binary(left, symbol, Frozen.of(@expression(depth - 1)))
+      :binary(left, symbol, Frozen.of(@expression(depth - 1, shared)))
     }
   }
 }

@@ -109,8 +109,8 @@ fn switch_count(run: Run) -> Int {
 }
 
 // Searches a drawn program, and expects the verdict that all of the interpreter's runs call for.
-fn checked_verdict(seed: Int) -> Verdict {
-  (program, max_steps) = (draw(seed, 1, 2), 8)
+fn checked_verdict(seed: Int, has_awaits: Bool = false) -> Verdict {
+  (program, max_steps) = (draw(seed, 1, 2, has_awaits), 8)
   outcomes = every_outcome(Interpreter.new(program), max_steps)
   code = Frozen.of(compile(program.source))
   found = search(code, Limits { max_runs: outcomes.size, max_steps })
@@ -132,7 +132,7 @@ fn checked_verdict(seed: Int) -> Verdict {
 }
 
 test "a drawn program's verdict is right, and a flagged run has the fewest switches" (seed: Int) {
-  _ = checked_verdict(seed)
+  _ = checked_verdict(seed, each(false, true))
 }
 
 test "the drawn programs get each kind of verdict, and some need several switches" {
