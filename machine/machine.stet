@@ -61,6 +61,8 @@ pub fn Machine.new(code: Code) -> Machine {
 
 pub fn Machine.thread_count(self) -> Size { @cores.size }
 
+pub fn Machine.mutex_count(self) -> Size { @code.mutexes.size }
+
 pub fn Machine.memory(self) -> [Int] { @readiness.memory }
 
 pub fn Machine.has_finished(self, thread: Thread) -> Bool { @next_operation(thread) is :halt }
@@ -73,6 +75,8 @@ pub fn Machine.has_all_finished(self) -> Bool {
 pub fn Machine.ready(self) -> read BitSet { @readiness.threads }
 
 pub fn Machine.can_step(self, thread: Thread) -> Bool { @ready().has(thread) }
+
+pub fn Machine.need(self, thread: Thread) -> read Need { @readiness.needs[thread] }
 
 // Lists the threads that haven't stopped and can't take a step, in order.
 pub fn Machine.waits(self) -> List<Wait> {
@@ -159,7 +163,7 @@ spec fn Machine.has_accessed(self, before: Machine, step: Step, kind: Kind, vari
     }
 }
 
-fn Machine.next_operation(self, thread: Thread) -> Operation {
+pub fn Machine.next_operation(self, thread: Thread) -> Operation {
   @code.instructions[@cores[thread].position].operation
 }
 
