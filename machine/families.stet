@@ -1,0 +1,181 @@
+// Goes through a program's families of schedules, with one schedule for each.
+//
+// The families form a tree. Wherever the threads would take a step in turn, a family either has
+// that step next, or has some step that interferes with it and overtakes it. That one can be seen
+// in a run where the first went ahead, as its thread comes to it without depending on the first.
+// Such a pair is a race. Reversing it gives a new family, whose plan takes the steps that lead up
+// to the later one, then that one, and then goes back to taking turns.
+//
+// A race shows in many runs, and nothing remembers which were reversed. Instead the rules here
+// allow each in just one run. So no run is wasted, and all that's kept is the way back to the root.
+// The idea is from Abdulla and others, "Parsimonious Optimal Dynamic Partial Order Reduction"
+// (2024). Here a step races from the moment that its thread comes to it, even if it's never taken,
+// which is what finds the other orders of locks and awaits.
+
+import ../checker/conflict { Thread }
+import ./code { Code }
+import ./runner { Runner, Schedule, Switch }
+import ./timeline { Event, Past, Timeline }
+
+// Why a step is where it is.
+type Role =
+  | in_turn
+  | leading_up  // It's in the past of a step that overtakes.
+  | overtaking
+  | delayed                   // A write that reads have overtaken. It comes straight after them.
+  | hastened(reader: Thread)  // A write that overtakes a read. Other reads may still come first.
+
+data Move { position: Size, thread: Thread, role: Role }
+
+// The positions of two events in a run's timeline.
+data Race { earlier: Size, later: Size }
+
+// A race that was reversed, and the moves that had to be dropped from the plan to do so.
+data Branch { race: Race, dropped: List<Move> }
+
+pub type Families {
+  code: Frozen<Code>,
+  plan: List<Move> = [],  // The steps that aren't left to take turns, in order.
+  // Each has added a step that stays in the plan, so there are no more of them than a run has
+  // steps.
+  branches: List<Branch> = [],
+}
+
+// Starts at the family in which the threads just take turns.
+pub fn Families.new(code: Frozen<Code>) -> Families { Families { code } }
+
+pub fn Families.schedule(self) -> Schedule {
+  :switches(@plan.map(move => Switch { step: move.position + 1, thread: move.thread }))
+}
+
+// Moves on to another family, or returns false if there are no more. `latest` has to be the whole
+// run of the present schedule, up to where no thread can step.
+pub fn Families.advance(edit self, take latest: Timeline) -> Bool {
+  var timeline = latest, after: Race? = none
+  loop {
+    if next_race(timeline, @plan, after) is some(race) {
+      @reverse(timeline, race)
+      return true
+    }
+
+    branch = @branches.pop() else return false
+    _ = @drop_moves_from(branch.race.earlier)
+    @plan.extend(branch.dropped)
+    after = branch.race
+    timeline = @replay()
+  }
+}
+
+// Running a schedule again costs less than keeping a timeline for every branch.
+fn Families.replay(self) -> Timeline {
+  schedule = @schedule()
+  var runner = Runner.new(@code, schedule, Size.largest())
+  Timeline.of(edit runner) catch _ { panic("this schedule worked before") }
+}
+
+fn Families.reverse(edit self, timeline: Timeline, race: Race) {
+  (first, second) = (timeline.events[race.earlier], timeline.events[race.later])
+  var past = Past.new(timeline), steps = List<(Thread, Role)>()
+  past.move_to(race.later)
+  for step in race.earlier..timeline.steps {
+    if past.has(step) { steps.push((timeline.events[step].thread, :leading_up)) }
+  }
+
+  role: Role = if first.action.is_read() { :hastened(first.thread) } else { :overtaking }
+  steps.push((second.thread, role))
+
+  // Any number of reads can overtake a write, so it's put next, where the others will race with it.
+  dropped = @drop_moves_from(race.earlier)
+  if second.action.is_read() {
+    planned = dropped.first_where(move => move.position == race.earlier)
+    steps.push((first.thread, planned?.role else :delayed))
+  }
+
+  for at, (thread, its_role) in steps {
+    @plan.push(Move { position: race.earlier + at, thread, role: its_role })
+  }
+
+  @branches.push(Branch { race, dropped })
+}
+
+fn Families.drop_moves_from(edit self, position: Size) -> List<Move> {
+  @plan.split_off(@plan.partition_point(move => move.position < position))
+}
+
+// Finds the next race that this run is the one to reverse. Races are in order of the later event's
+// thread, then of that event, and then from the latest earlier one backward.
+//
+// Of all the runs that show a race, it belongs to the one that overtakes no more than it has to. So
+// every step that overtakes after the earlier event has to be in the later one's past.
+fn next_race(timeline: Timeline, plan: [Move], after: Race?) -> Race? {
+  events = timeline.events
+  var roles = List.filled(timeline.steps, Role.in_turn), past = Past.new(timeline)
+  for move in plan { roles[move.position] = move.role }
+  overtakers = plan.filter(move => move.role is :overtaking | :hastened(_)).map(it => it.position)
+
+  start = (overtakers.last() else -1) + 1
+  var laters = List<Size>.filled_by(events.size - start, at => start + at)
+  laters.sort_by_int(later => Int(events[later].thread))
+  if after is some(race) {
+    laters.remove_range(0, laters.find(race.later) else panic("it was found among these"))
+  }
+
+  for own_events in laters.chunks_by(later => events[later].thread) {
+    var outside = overtakers[..]  // Up to the last one that isn't in the past.
+    for later in own_events {
+      past.move_to(later)
+      while outside.last() is some(step) and past.has(step) {
+        outside = outside[..outside.size - 1]
+      }
+
+      action = events[later].action
+      from = if after is some(race) and race.later == later { race.earlier } else { later }
+      var rival = events[from].rival_of(action)
+      while rival is some(earlier) and earlier >= (outside.last() else 0) {
+        if past.has(earlier) {
+          // This change has all the earlier uses in its own past.
+          if not events[earlier].action.is_read() { break }
+        } else if may_overtake(events, roles, past, Race { earlier, later }) {
+          return Race { earlier, later }
+        }
+
+        rival = events[earlier].rival_of(action)
+      }
+    }
+  }
+
+  none
+}
+
+// Whether the later event could be taken in the earlier one's place, and would give a family that
+// no other race gives.
+fn may_overtake(events: [Event], roles: [Role], past: Past, race: Race) -> Bool {
+  (first, second) = (events[race.earlier], events[race.later])
+  is_open = match roles[race.earlier] {
+    :in_turn | :delayed => true
+    :hastened(reader) => second.action.is_read() and second.thread != reader
+    :leading_up | :overtaking => false
+  }
+
+  is_open and match second.action {
+    :write(_) => true
+    :read(_) => keeps_readers_in_order(events, roles, past, race)
+    :await(condition) =>
+      condition.lets_pass(first.place.value) and keeps_readers_in_order(events, roles, past, race)
+    :lock(_) => first.action is :lock(_)
+    :unlock(_) | :go_around => false
+  }
+}
+
+// Reads that overtake one write would give the same family in any order. So they go in order of
+// thread, except where one depends on another.
+fn keeps_readers_in_order(events: [Event], roles: [Role], past: Past, race: Race) -> Bool {
+  var before = events[race.earlier].place.last_use
+  while before is some(step) and events[step].action.is_read() and roles[step] is :overtaking {
+    if past.has(step) { return true }
+    if events[step].thread > events[race.later].thread { return false }
+    before = events[step].place.last_use
+  }
+
+  true
+}
