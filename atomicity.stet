@@ -15,6 +15,7 @@ import ./machine/compiler
 import ./machine/machine
 import ./machine/runner { Runner }
 import ./machine/search
+import ./machine/sweep
 import ./machine/tally
 import ./checker/recording
 
@@ -47,6 +48,7 @@ pub type LineCount = tally.LineCount
 pub type Ending = runner.Ending
 pub type Limits = search.Limits
 pub type Verdict = search.Verdict
+pub type SweepVerdict = sweep.SweepVerdict
 
 // Threads and their shared variables, ready for the simulated machine.
 pub type Program { code: Frozen<Code> }
@@ -71,6 +73,12 @@ pub fn Program.run(
 
 // Looks for a schedule under which a section is broken.
 pub fn Program.search(self, limits: Limits = Limits {}) -> Verdict { search.search(@code, limits) }
+
+// Like a search, but skips each schedule that only differs from another in steps that don't
+// interfere. So it can clear much larger programs.
+pub fn Program.sweep(self, limits: Limits = Limits {}) -> SweepVerdict {
+  sweep.sweep(@code, limits)
+}
 
 // Shows the interleaving behind a Checker's violation. `label_of` gives your names for an access.
 pub fn explain<Note: Plain>(

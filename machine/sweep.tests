@@ -1,0 +1,116 @@
+import ../checker/model as plain_checker { has_serial_order }
+import ./compiler { compile }
+import ./interpreter { Interpreter }
+import ./kinship { Taken, family_of, taken_in }
+import ./model { expect_same_run }
+import ./programs { draw }
+import ./runner { Ending }
+import ./samples { compile_lines, leaky_counter, sound_counter }
+
+fn verdict(lines: Str, limits: Limits = Limits {}) -> SweepVerdict {
+  sweep(Frozen.of(compile_lines(lines)), limits)
+}
+
+test "a lost update is flagged, and the mended program is cleared" {
+  expect verdict(leaky_counter) is :flagged(run) and run.values["count"] < 3
+  expect verdict(sound_counter) == :serializable(6)
+  expect verdict("thread a;end", Limits { max_runs: 1, max_steps: 0 }) == :serializable(1)
+}
+
+test "a family beyond the limit on runs isn't tried, whatever it has" {
+  expect verdict(leaky_counter, Limits { max_runs: each(0, 1) }) == :gave_up
+}
+
+test "a family that deadlocks counts toward the limit on runs" {
+  greedy = "mutex m;thread a, b, c;lock m;end"
+  expect verdict(greedy, Limits { max_runs: 3 }) is :unfinished(_, true)
+  expect verdict(greedy, Limits { max_runs: 2 }) is :unfinished(_, false)
+}
+
+test "a crash doesn't hide a violation, or that a run was cut short" {
+  crashing = "shared x = 0;thread a;local v = 1 / 0;end"
+  expect verdict("{crashing};thread b, c;atomic s;x = x + 1;end;end") is :flagged(_)
+  expect verdict("{crashing};thread b;while 1;end;end", Limits { max_steps: 9 })
+      is :unfinished(run, false)
+    and run.ending == :crashed
+}
+
+test "the run that's shown is the first that didn't finish, even if a later one is cut short" {
+  lines = "shared x = 0;thread a;x = 1;await x == 2;end;thread b;if x == 0;while 1;end;end;end"
+  expect verdict(lines, Limits { max_steps: 9 }) is :unfinished(run, false)
+    and run.ending == :deadlocked
+}
+
+test "a step that overtakes may itself be past the limit on steps" {
+  lines = "shared x = 0;thread a;x = 1;end;thread b;await x == 0;end"
+  expect verdict(lines, Limits { max_steps: 1 }) is :unfinished(_, false)
+  expect verdict(lines, Limits { max_steps: 2 }) is :unfinished(_, true)
+}
+
+// How one run of the interpreter went.
+data Outcome { family: List<Int>, is_flagged: Bool, is_finished: Bool, is_cut_short: Bool }
+
+fn every_outcome(plain: Interpreter, steps_left: Int, schedule: [Taken]) -> List<Outcome> {
+  ready = plain.ready()
+  if ready.is_empty() or steps_left == 0 {
+    return [
+      Outcome {
+        family: family_of(schedule),
+        is_flagged: not has_serial_order(plain.accesses, []),
+        is_finished: plain.ending() == :finished,
+        is_cut_short: not ready.is_empty(),
+      },
+    ]
+  }
+
+  ready.flat_map(thread => {
+    var next = copy plain
+    taken = taken_in(next.step(thread))
+    every_outcome(next, steps_left - 1, schedule + [taken])
+  })
+}
+
+// Sweeps a drawn program, and expects the verdict that all of the interpreter's runs call for.
+fn checked_verdict(seed: Int, has_awaits: Bool) -> SweepVerdict {
+  (program, max_steps) = (draw(seed, 1, 2, has_awaits), 8)
+  outcomes = every_outcome(Interpreter.new(program), max_steps, [])
+  count = Set.of(outcomes.map(it => it.family)).size
+  code = Frozen.of(compile(program.source))
+  found = sweep(code, Limits { max_runs: count, max_steps })
+  expect sweep(code, Limits { max_steps }) == found
+  if found is :flagged(run) | :unfinished(run, _) {
+    expect_same_run(program, run)
+    expect Runner.new(code, run.schedule, run.steps).finish() == run
+    expect run.violations.is_empty() == (found is :unfinished(_, _))
+  }
+
+  one_short = sweep(code, Limits { max_runs: count - 1, max_steps })
+  if outcomes.any(it => it.is_cut_short) {
+    // It stops at a run that's cut short, which may come before any that has a violation.
+    expect found is :flagged(_) or (found is :unfinished(run, false) and run.ending != :finished)
+  } else if outcomes.any(it => it.is_flagged) {
+    expect found is :flagged(_)
+  } else if outcomes.any(it => not it.is_finished) {
+    expect found is :unfinished(run, true) and run.ending != :finished
+    expect one_short is :unfinished(_, false) | :gave_up
+  } else {
+    expect found == :serializable(count) and one_short == :gave_up
+  }
+
+  found
+}
+
+test "a drawn program's verdict is the one that all its schedules call for" (seed: Int) {
+  _ = checked_verdict(seed, each(false, true))
+}
+
+test "the drawn programs get each kind of verdict" {
+  set_time_limit(120s)
+  verdicts = List.filled_by(1000, seed => checked_verdict(seed, seed % 2 == 0))
+  expect verdicts.count(it => it is :serializable(count) and count > 1) > 100
+  expect verdicts.count(it => it is :flagged(_)) > 50
+  expect verdicts.count(it => it is :unfinished(_, false)) > 50
+  for ending in [Ending.deadlocked, :crashed] {
+    expect verdicts.count(it => it is :unfinished(run, true) and run.ending == ending) > 20
+  }
+}
