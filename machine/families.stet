@@ -25,7 +25,9 @@ type Role =
   | delayed                   // A write that reads have overtaken. It comes straight after them.
   | hastened(reader: Thread)  // A write that overtakes a read. Other reads may still come first.
 
-data Move { position: Size, thread: Thread, role: Role }
+// Only steps that lead up share a move. That keeps a long stretch of them small, however many
+// branches have dropped it.
+data Move { position: Size, thread: Thread, role: Role, steps: Size = 1 }
 
 // The positions of two events in a run's timeline.
 data Race { earlier: Size, later: Size }
@@ -45,7 +47,12 @@ pub type Families {
 pub fn Families.new(code: Frozen<Code>) -> Families { Families { code } }
 
 pub fn Families.schedule(self) -> Schedule {
-  :switches(@plan.map(move => Switch { step: move.position + 1, thread: move.thread }))
+  var switches = List<Switch>()
+  for Move { position, thread, steps, .. } in @plan {
+    for at in 1..=steps { switches.push(Switch { step: position + at, thread }) }
+  }
+
+  :switches(switches)
 }
 
 // Moves on to another family, or returns false if there are no more. `latest` has to be the whole
@@ -75,27 +82,40 @@ fn Families.replay(self) -> Timeline {
 
 fn Families.reverse(edit self, timeline: Timeline, race: Race) {
   (first, second) = (timeline.events[race.earlier], timeline.events[race.later])
-  var past = Past.new(timeline), steps = List<(Thread, Role)>()
-  past.move_to(race.later)
-  for step in race.earlier..timeline.steps {
-    if past.has(step) { steps.push((timeline.events[step].thread, :leading_up)) }
-  }
+  dropped = @drop_moves_from(race.earlier)
+  moves = lead_up(timeline, race)
+  position = race.earlier + moves.sum(move => move.steps)
+  @plan.extend(moves)
 
   role: Role = if first.action.is_read() { :hastened(first.thread) } else { :overtaking }
-  steps.push((second.thread, role))
+  @plan.push(Move { position, thread: second.thread, role })
 
   // Any number of reads can overtake a write, so it's put next, where the others will race with it.
-  dropped = @drop_moves_from(race.earlier)
   if second.action.is_read() {
-    planned = dropped.first_where(move => move.position == race.earlier)
-    steps.push((first.thread, planned?.role else :delayed))
-  }
-
-  for at, (thread, its_role) in steps {
-    @plan.push(Move { position: race.earlier + at, thread, role: its_role })
+    write_role = dropped.first_where(move => move.position == race.earlier)?.role else :delayed
+    @plan.push(Move { position: position + 1, thread: first.thread, role: write_role })
   }
 
   @branches.push(Branch { race, dropped })
+}
+
+// The steps that bring a race's later event to where it can take the earlier one's place.
+fn lead_up(timeline: Timeline, race: Race) -> List<Move> {
+  var past = Past.new(timeline), moves = List<Move>(), position = race.earlier
+  past.move_to(race.later)
+  for step in race.earlier..timeline.steps {
+    if not past.has(step) { continue }
+    thread = timeline.events[step].thread
+    if moves.last()?.thread == thread {
+      moves[moves.size - 1].steps += 1
+    } else {
+      moves.push(Move { position, thread, role: :leading_up })
+    }
+
+    position += 1
+  }
+
+  moves
 }
 
 fn Families.drop_moves_from(edit self, position: Size) -> List<Move> {
@@ -110,7 +130,10 @@ fn Families.drop_moves_from(edit self, position: Size) -> List<Move> {
 fn next_race(timeline: Timeline, plan: [Move], after: Race?) -> Race? {
   events = timeline.events
   var roles = List.filled(timeline.steps, Role.in_turn), past = Past.new(timeline)
-  for move in plan { roles[move.position] = move.role }
+  for move in plan {
+    for at in 0..move.steps { roles[move.position + at] = move.role }
+  }
+
   overtakers = plan.filter(move => move.role is :overtaking | :hastened(_)).map(it => it.position)
 
   start = (overtakers.last() else -1) + 1

@@ -68,6 +68,12 @@ fn main() {
   writer = "shared x = 0;thread writer;x = 1;end;thread {names(16)};local v = x;end"
   check("sixteen readers around a write", writer, :serializable(1 << 16))
 
+  // Each race that's reversed takes in all the steps of the one before it.
+  upward = List.filled_by(1500, n => "x{n} = 1")
+  crossing = "{copies(1500, "shared x@ = 0")};thread up;{upward.join(";")};end;"
+    + "thread down;{upward.reversed().join(";")};end"
+  check("two threads that cross", crossing, :serializable(1501))
+
   check("forty loners", copies(40, loner), :serializable(1), max_ms: 1000)
   check("forty readers", readers(40), :serializable(1), max_ms: 1000)
   check("forty handoffs", copies(40, handoff), :serializable(1), max_ms: 1000)
