@@ -9,8 +9,22 @@ pub data Condition { variable: Size, operations: List<Operation> }
 
 // Fills in a thread's locals, which can't change while it waits.
 pub fn Condition.with_locals(self, locals: [Int]) -> Condition {
+  claim result.is_filled_from(self, locals)
+
   operations = @operations.map(it => if it is :load(local) { :push(locals[local]) } else { it })
   Condition { variable: @variable, operations }
+}
+
+pub spec fn Condition.is_filled_from(self, written: Condition, locals: [Int]) -> Bool {
+  @variable == written.variable
+    and @operations.size == written.operations.size
+    and every at, operation in written.operations {
+      if operation is :load(local) {
+        locals.get(local) is some(value) and @operations[at] == :push(value)
+      } else {
+        @operations[at] == operation
+      }
+    }
 }
 
 // Whether a thread can take the step while the variable has this value. If working the condition

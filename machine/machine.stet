@@ -11,6 +11,7 @@ import ../checker/conflict { Kind, Thread, Violation }
 import ../checker/recording { Recording }
 import ./arithmetic { Cause, calculate }
 import ./code { Code, Instruction, Operation }
+import ./condition { Condition }
 import ./readiness { Need, Readiness }
 
 // The machine's note on an access: the value read or written, and where that happened in the
@@ -37,12 +38,44 @@ pub type Machine {
   checker: Checker<Site>,
   pub readonly crashes: List<Crash> = [],
 }
+  claim every pub method {
+    if (old self).notes_awaits() { @notes_awaits() }
+  }
+
+// Each thread that's at an await needs that await's condition, with its own present locals.
+spec fn Machine.notes_awaits(self) -> Bool {
+  every thread in 0..@cores.size { @notes_await(thread) }
+}
+
+spec fn Machine.notes_await(self, thread: Int) -> Bool {
+  written = @condition_at(thread) else return true
+  @readiness.needs.get(thread) is some(:condition(needed))
+    and needed.is_filled_from(written, @cores[thread].locals)
+}
+
+// The condition of the await that a thread has come to, as it was compiled.
+spec fn Machine.condition_at(self, thread: Int) -> Condition? {
+  core = try @cores.get(thread)
+  instruction = try @code.instructions.get(core.position)
+  if instruction.operation is :await(index) { @code.conditions.get(index) } else { none }
+}
+
+// A thread never passes an await whose condition is false, and is never held at any other.
+pub proof fn awaits_are_exact(machine: Machine, thread: Thread) {
+  require machine.notes_awaits()
+  claim if machine.condition_at(thread) is some(written) {
+    machine.readiness.needs.get(thread) is some(:condition(needed))
+      and needed.is_filled_from(written, machine.cores[thread].locals)
+      and machine.can_step(thread)
+        == (machine.memory().get(written.variable) is some(value) and needed.lets_pass(value))
+  }
+}
 
 // The accesses that the checker has been told of.
 pub spec fn Machine.run(self) -> Recording<Site> { @checker.run }
 
 pub fn Machine.new(code: Code) -> Machine {
-  claim result.run().accesses.size == 0
+  claim result.run().accesses.size == 0, result.notes_awaits()
 
   memory = code.variables.map(variable => variable.initial)
   var machine = Machine {
@@ -55,7 +88,13 @@ pub fn Machine.new(code: Code) -> Machine {
     checker: Checker.new(code.threads.size),
   }
 
-  for thread in 0..code.threads.size { machine.run_to_step(Thread(thread)) }
+  for thread in 0..code.threads.size {
+    invariant machine.cores.size == code.threads.size
+    invariant every earlier in 0..thread { machine.notes_await(earlier) }
+
+    machine.run_to_step(Thread(thread))
+  }
+
   machine
 }
 
@@ -169,6 +208,10 @@ pub fn Machine.next_operation(self, thread: Thread) -> Operation {
 
 fn Machine.run_to_step(edit self, thread: Thread) {
   claim identical(@run(), (old self).run()), @checker.access_count == old @checker.access_count
+  claim @notes_await(thread), @cores.size == old @cores.size
+  claim every other: Int {
+    if other != thread and (old self).notes_await(other) { @notes_await(other) }
+  }
 
   @run_private_code(thread) catch cause {
     @crashes.push(Crash { thread, line: @code.instructions[@cores[thread].position].line, cause })

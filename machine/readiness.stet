@@ -38,6 +38,14 @@ pub type Readiness {
     }
   }
 
+  claim @watchers.size == @memory.size
+  claim every variable: Size, condition: Condition, thread: Int {
+    if variable < @watchers.size {
+      (@watchers[variable].get(condition) is some(group) and group.has(thread))
+        == (condition.variable == variable and @needs.get(thread) == :condition(condition))
+    }
+  }
+
 // No thread is ready until it's given a need.
 pub fn Readiness.new(threads: Size, mutexes: Size, take memory: List<Int>) -> Readiness {
   Readiness {
@@ -100,7 +108,19 @@ pub fn Readiness.set_value(edit self, variable: Size, value: Int) {
   claim @needs == old @needs, @holders == old @holders
 
   @memory[variable] = value
-  for condition, group in @watchers[variable] {
+  groups = @watchers[variable]
+  for condition, group in groups {
+    invariant every thread: Int {
+      @threads.has(thread)
+        == if @needs.get(thread) is some(:condition(awaited))
+            and awaited.variable == variable
+            and not _rest.has(awaited) {
+              awaited.lets_pass(value)
+            } else {
+              (old @threads).has(thread)
+            }
+    }
+
     if condition.lets_pass(value) { @threads.add_all(group) } else { @threads.remove_all(group) }
   }
 }
