@@ -33,14 +33,17 @@ pub type Run {
   pub readonly schedule: Schedule,
   pub readonly steps: Size,
   pub readonly ending: Ending,
+  internal readonly is_cut_short: Bool,  // `ending` doesn't say, if a thread has also crashed.
   pub readonly violations: List<Violation<Site>>,  // The first few of each line, as they happened.
-  pub readonly violation_count: Size,              // Of all of them, whether or not they were kept.
-  pub readonly line_counts: List<LineCount>,       // For each line that has any, in order of line.
+  pub readonly violation_count: Size,  // Of all of them, whether or not they were kept.
+  pub readonly line_counts: List<LineCount>,  // For each line that has any, in order of line.
   pub readonly crashes: List<Crash>,
   pub readonly waits: List<Wait>,       // Empty unless the run stopped with no thread able to step.
   pub readonly values: Map<Text, Int>,  // Of the shared variables, at the end.
 }
   claim (@ending == :crashed) == not @crashes.is_empty()
+  claim if @ending != :crashed { @is_cut_short == (@ending == :out_of_steps) }
+  claim if @is_cut_short { @waits.is_empty() }
 
 // Shows the interleaving behind each violation that was kept.
 pub fn Run.reports(self) -> List<Text> {
@@ -133,9 +136,10 @@ fn Runner.outcome(take self) -> Run {
   claim are_counts_of(result.line_counts, (old @tally).closers)
   claim result.violations.is_empty() == (old @machine).run().has_serial_order()
 
+  is_cut_short = @next_in_turn() is not none
   ending: Ending = if not @machine.crashes.is_empty() {
     :crashed
-  } else if @next_in_turn() is not none {
+  } else if is_cut_short {
     :out_of_steps
   } else if @machine.has_all_finished() {
     :finished
@@ -143,7 +147,7 @@ fn Runner.outcome(take self) -> Run {
     :deadlocked
   }
 
-  waits = if @next_in_turn() is none { @machine.waits() } else { List<Wait>() }
+  waits = if is_cut_short { List<Wait>() } else { @machine.waits() }
   var values = Map<Text, Int>()
   for at, variable in @code.variables { values[variable.name] = @machine.memory()[at] }
   Run {
@@ -151,6 +155,7 @@ fn Runner.outcome(take self) -> Run {
     schedule: @schedule,
     steps: @steps,
     ending,
+    is_cut_short,
     violations: @tally.kept,
     violation_count: @tally.total,
     line_counts: @tally.line_counts(),
