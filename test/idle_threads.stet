@@ -23,17 +23,24 @@ table Idleness | body: Str {
   finished     | ""
   crashed      | "local never = 1 / 0"
   waiting      | work
+  awaiting     | "await rounds == 0"
+  watching     | "await progress == 1"
 }
 
-type Way = in_turns | at_random | in_a_search
+type Way = in_turns | at_random | in_a_search | in_a_sweep
 
 fn crowd(size: Int, idleness: Idleness) -> Program {
   names = List.filled_by(size, n => "t{n}").join(", ")
+
+  // Those that watch are waiting on a variable that changes each time around the loop.
+  pass = "left = left - 1"
+  job = work.replace(pass, if idleness is :watching { "progress = left\n{pass}" } else { pass })
   atomicity.compile("""
     shared rounds = {rounds}
+    shared progress = 0
     mutex guard
     thread worker
-      {work}
+      {job}
     end
     thread {names}
       {idleness.body}
@@ -53,6 +60,7 @@ fn micros_to_run(program: Program, way: Way) -> Int {
     :in_turns => program.run(:switches([])).steps > rounds
     :at_random => program.run(:random(1)).steps > rounds
     :in_a_search => program.search(Limits { max_runs: 1, max_steps: rounds }) is :unfinished(_)
+    :in_a_sweep => program.sweep(Limits { max_runs: 1, max_steps: rounds }) is :unfinished(_, _)
   }
 
   if not is_done { panic("the loop was cut short") }

@@ -25,6 +25,7 @@ table Load         | threads: Int | body: Str {
   in_one_section   | 4            | "atomic s;while 1;x = x + 1;end;end"
   locked           | 4            | "lock m;{lost_update};unlock m"
   only_reading     | 4            | "atomic s;while x == y;end;end"
+  taking_tickets   | 4            | "lock m;local turn = x;x = turn + 1;unlock m;await y == turn;y = turn + 1"
   beside_a_crash   | 4            | "{lost_update};atomic t;y = y + 1;local n = 1 / (y - 9);end"
 }
 
