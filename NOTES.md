@@ -22,7 +22,7 @@ None.
 12. A thread never passes an await whose condition is false, and is never held at one whose condition
     is true.
 13. A sweep's memory doesn't grow with the runs that it has made, and threads that never interfere
-    don't multiply its time.
+    don't multiply its time: they add no runs, only their own steps to each.
 
 ## Other rules
 - Every cycle of a run passes through a flagged section, but not every section on a cycle is flagged:

@@ -54,11 +54,39 @@ both. A run is flagged when its sections can't be put in a serial order that kee
 it happened. An access outside any section counts as a section of its own, and a section inside
 another is part of that one. Taking a lock isn't an access.
 
+## Search or sweep
+**Search to find a bug.** It tries every schedule, simplest first, so the run that it shows has the
+fewest switches. But even a small program can have too many schedules to clear.
+
+**Sweep to confirm a mend,** or when a search gives up. It makes one run for each family of
+schedules. Two steps interfere if one thread takes both, if they use the same mutex, or if they
+access the same variable and one is a write. Two schedules are in one family if swapping neighboring
+steps that don't interfere turns one into the other, so they have the same conflicts and end alike.
+
+```stet
+match atomicity.compile(bank).sweep() {
+  :flagged(run) => for report in run.reports() { Console.print(report) }
+  :unfinished(run, has_tried_all) => {
+    Console.print("A run didn't finish ({run.ending}):\n{run.trace()}")
+    for wait in run.wait_reports() { Console.print(wait) }
+    if not has_tried_all { Console.print("A violation may still be hiding.") }
+  }
+  :gave_up => Console.print("Nothing was found, but there are too many families to try.")
+  :serializable(count) => Console.print("All {count} families have a serial order.")
+}
+```
+A sweep gives the first of those answers that applies. It goes on past deadlocks and crashes, and
+stops at its first run that has a violation or is cut short by `max_steps`. Its flagged run may have
+many more switches than it needs. The same program and limits always give the same answer.
+
+Neither can clear a thread that spins while it waits, so have it `await`.
+
 ## The machine
 | Call | What it does |
 |-|-|
 | `compile(source)` | Returns a Program, or fails with a line and a message. A text with no thread and no other error fails on line 1. |
 | `program.search(Limits { max_runs, max_steps })` | Tries schedules, simplest first. The defaults are 100,000 runs of up to 10,000 steps. Only `:serializable` says that all were tried and passed. |
+| `program.sweep(Limits { max_runs, max_steps })` | Tries up to `max_runs` families, with the same defaults. Only `:serializable` says that all were tried and passed. |
 | `program.run(:random(seed), max_steps, kept_per_line)` | Runs once, picking a thread at random for each step. The defaults are 100 million steps, and 100 violations kept for each line. |
 | `program.run(:switches([Switch { step: 4, thread: 1 }]))` | Runs once, with the threads taking turns except at those steps. Fails if they're out of order or one can't be made. |
 | `program.run(run.schedule, run.steps)` | Repeats any run. Without `run.steps`, one that was cut short would go further. If you gave it a `kept_per_line`, give that again too. |
@@ -66,27 +94,35 @@ another is part of that one. Taking a lock isn't an access.
 | `run.violation_count`, `run.line_counts` | How many violations there were, kept or not: in all, and as a `LineCount { line, count }` for each line that has any, in order of line. |
 | `run.trace()` | Every step, locks included. Row n is step n, and is marked if it closes a cycle, kept or not. |
 | `run.ending`, `run.crashes`, `run.values` | Whether it finished, deadlocked, crashed or ran out of steps, and what it left in memory. |
+| `run.waits`, `run.wait_reports()` | If it stopped with no thread able to step, those that were waiting, in order, as data or as text. Each is a `Wait { thread, line, awaited }`, for a `:variable(name)` or a `:mutex(name, holder)`. Other runs list none. |
 
 A violation belongs to the line of the access that closes its cycle, whichever thread makes it. A run
 keeps the first `kept_per_line` of each line, so a noisy bug can't crowd out a rare one. That can be
-any number from 1 up, and changes nothing else about the run. A search's runs keep 100.
+any number from 1 up, and changes nothing else about the run. A search's or a sweep's runs keep
+100.
 
 A program has one statement on each line, and `#` starts a comment. A line ends at LF, CR LF or a
 lone CR, in any mix, and at no other character.
 
 | Line | Meaning |
 |-|-|
-| `shared x = 0` | Declares a shared 64-bit integer. Each mention of it is a separate read or write. |
+| `shared x = 0` | Declares a shared 64-bit integer. Outside an await, each mention of it is a separate read or write. |
 | `mutex m` | Declares a lock. |
 | `thread a, b` … `end` | Declares threads that run the same code. The rest go inside one, which may be empty. |
 | `atomic name` … `end` | Marks a section. It's only watched, and doesn't keep other threads out. |
 | `lock m`, `unlock m` | Takes or releases a lock. |
+| `await x > n` | Waits until the condition is true. It names exactly one shared variable, as often as you like, and any locals. |
 | `local n = x + 1`, `x = n` | Declares a thread's own variable until the end of the block, or assigns. |
 | `if c` … `else` … `end`, `while c` … `end` | Any value but 0 is true. |
 
 From loosest to tightest, the operators are `or`, `and`, the comparisons `== != < <= > >=`, `+ -`
 and `* / %`. They group from the left, and `and` and `or` skip a right side that they don't need.
 Memory is sequentially consistent: every thread sees a write at once.
+
+An await is one step: a read of its variable, which is an access like any other. The thread can take
+it only while the condition is true, so it misses a value that's gone before it gets to step. Until
+then it makes no steps and keeps its mutexes, its turn ends, and a switch to it is refused. While
+working out the condition would crash, the thread can take the step, and then crashes.
 
 ## Watching a simulator of your own
 A Checker takes events one at a time, for any 64-bit addresses and up to 65,536 threads. Each access
@@ -130,7 +166,8 @@ the time to make them up.
 
 Many threads cost more. A checker reserves a bit for each pair of them, and n open sections that all
 lead to one another hold about n²/2 edges: 4,000 threads racing on one variable take about 550 MB.
-Threads that are waiting or finished cost little, though with 65,536 a step can take 5 µs.
+Threads that are waiting or finished cost little, though with 65,536 a step can take 5 µs. A
+write works out each different condition that's being awaited of its variable.
 
 A Run doesn't grow with its length either, only with the lines that have violations. Eight threads
 that race on one line for the default 100 million steps take under 2 MB, and four that race on 5,000
@@ -138,6 +175,11 @@ lines take 200 MB with their reports.
 
 A trace has a row for each step, so give a program that never ends a smaller `max_steps` if you want
 one. A search of such a program takes about a minute to use up the default limits.
+
+A sweep runs each family's schedule about twice, and no others. Five threads that each take one lock
+twice have 113,400 families, and take a second and under 2 MB. A thread that never interferes adds
+no families, only its own steps to each run. A sweep keeps about 100 bytes for each step of the run
+that it's on, and the way back to its first run, but nothing of the families that it has finished.
 
 ## What's proved and what's tested
 **Proved of a Checker,** for any calls in any order. The proofs keep the whole run
@@ -158,14 +200,24 @@ one. A search of such a program takes about a minute to use up the default limit
 - A lost update never leaves a run unflagged, and a run of only reads, or of one thread, is never
   flagged (proved.stet).
 
-**Proved of the machine:** each step that reads or writes is passed to the checker with its thread,
-variable and value. A Run has no violations if and only if those accesses have a serial order, and
-its violations name only those accesses. A Run that lists a crash ends as `crashed`. A search
-answers `:flagged` if and only if a run that it tried has a violation. It answers `:serializable`
-or `:gave_up` only if every run that it tried ended as `finished`, and `:gave_up` only after making
-`max_runs` of them. A thread can be picked if and only if it hasn't stopped and isn't waiting for a
-held mutex, though that the machine notes each stop, wait and lock is only tested. Every Program has
-a thread, because `compile` checks that on every call.
+**Proved of the machine:** each step that reads, awaits or writes is passed to the checker with its
+thread, variable and value. A Run has no violations if and only if those accesses have a serial
+order, and its violations name only those accesses. A Run that lists a crash ends as `crashed`. A
+search answers `:flagged` if and only if a run that it tried has a violation. It answers
+`:serializable` or `:gave_up` only if every run that it tried ended as `finished`, and `:gave_up`
+only after making `max_runs` of them. A thread can be picked if and only if it hasn't stopped and
+isn't waiting for a held mutex or a false condition, though that the machine notes each stop, lock
+and wait for a mutex is only tested. Every Program has a thread, because `compile` checks that on
+every call.
+
+**Proved of an await:** a thread that has come to one can step if and only if that await's
+condition, given the thread's own locals and the variable's present value, lets it pass. Compiling a
+condition and working it out are only tested.
+
+**Proved of a sweep:** it answers `:flagged` if and only if a run that it tried has a violation, and
+`:serializable` or `:gave_up` only if they all finished. It tries at most `max_runs`, only gives up
+after that many, and its count is of those that it tried. It doesn't say that it tried every family
+if a run was cut short. That its runs cover every family is only tested.
 
 **Proved of a Run's violations:** every one is counted, in the total and under the line of the
 access that closes it. `line_counts` has just the lines that have any, in order. The run keeps the
@@ -176,15 +228,21 @@ never lost.
 - That a run's limit for each line is the one that you gave, or else 100, that it changes nothing
   else, and that each violation that's kept has a report.
 - That a program means what this page says, including where its sections begin and end and when a
-  thread crashes, and that a run follows its schedule and gets the right ending. Drawn programs are
-  compared step by step with a plain interpreter, as are their traces and the rows of their reports.
+  thread crashes, and that a run follows its schedule and gets the right ending and waits. Drawn
+  programs are compared step by step with a plain interpreter, as are their traces and the rows of
+  their reports.
 - That a search tries every schedule, once, and that its flagged run has the fewest switches. Its
   verdicts on drawn programs are compared with all of the interpreter's runs of up to eight steps.
+- That a sweep tries every family, once, so that skipping schedules hides nothing. Its families for
+  drawn programs of up to five threads are compared with those found by trying each thread at each
+  step, and its verdicts with all of the interpreter's runs of up to eight steps.
 - Which cycle is reported when an access closes several, and that compacting doesn't change it.
   Runs of up to a million accesses are compared with a plain graph that forgets nothing.
 - That a run's schedule and steps repeat it, and that drawn switches are followed or else refused.
 - That the loads in the table above stay small, that a Run's memory doesn't grow with its length,
   that an ended section's memory is freed, and that idle threads add little to a step's time.
+- That a sweep's memory doesn't grow with its runs, and that threads which never interfere add
+  little to its time.
 - That a program means the same with any line ends. Drawn texts are compared with their LF versions.
 - Errors in a program's text and the wording of reports, which are tested by examples.
 
