@@ -17,10 +17,11 @@ None.
 8. Every violation is counted, and every line that has one has its first one reported.
 9. My program means the same whichever line ends it's saved with.
 10. A text with no thread is refused, so a file that I failed to load is never cleared.
-11. Skipping schedules hides nothing. A sweep clears my program only if every schedule finishes, with
-    no crash and no violation. If it says that it tried every family, no schedule has a violation.
-12. A thread never passes an await whose condition is false, and is never held at one whose condition
-    is true.
+11. Skipping schedules hides nothing. A sweep clears my program only if every schedule finishes,
+    with no crash and no violation. If it says that it tried every family, no schedule has a
+    violation.
+12. A thread never passes an await whose condition is false, and is never held at one whose
+    condition is true.
 13. A sweep's memory doesn't grow with the runs that it has made, and threads that never interfere
     don't multiply its time: they add no runs, only their own steps to each.
 

@@ -89,7 +89,6 @@ pub fn Machine.new(code: Code) -> Machine {
   }
 
   for thread in 0..code.threads.size {
-    invariant machine.cores.size == code.threads.size
     invariant every earlier in 0..thread { machine.notes_await(earlier) }
 
     machine.run_to_step(Thread(thread))
