@@ -50,6 +50,17 @@ fn main() {
     run.ending == :finished and run.violations.is_empty() and run.values["count"] == 65_536
   })
 
+  expect_true("the most threads, each awaiting a pool of one", () => {
+    pooled = counters(65_536, 1).replace("atomic add", "await count == 0\natomic add")
+    run = compile(pooled.replace("unlock guard", "count = 0\nunlock guard")).run(:switches([]))
+    run.ending == :finished and run.violations.is_empty() and run.steps == 7 * 65_536
+  })
+
+  expect_true("the most threads, all left waiting", () => {
+    run = compile(counters(65_536, 1, "await count < 0")).run(:random(1))
+    run.ending == :deadlocked and run.wait_reports().size == 65_536
+  })
+
   expect_true("a report for each of many violations", () => {
     run = compile(counters(8, 10_000, "unlock guard\nlock guard"))
       .run(:random(1), kept_per_line: Int.max_value())
