@@ -1,7 +1,11 @@
 # Notes
 
 ## Open questions about the spec
-None.
+- What should a search or a sweep answer when it has tried everything, and found only violations on
+  known lines? Going on "just as after a run with none" would end in `serializable`, which rules 7
+  and 11 forbid, and a new kind of answer would break today's callers' matches. So it answers
+  `flagged`, with the first run that it passed over. By rule 11 too, an unfinished sweep that passed
+  over a violation doesn't say that it tried every family, even if it did.
 
 ## Rules that must always hold
 1. No false alarms: my run is flagged only if its sections can't be put in a serial order that
@@ -24,6 +28,9 @@ None.
     condition is true.
 13. A sweep's memory doesn't grow with the runs that it has made, and threads that never interfere
     don't multiply its time: they add no runs, only their own steps to each.
+14. A run with a new violation is never passed over, however many known ones it has.
+15. With no known lines, a search or a sweep stops at its first violation, and is no slower for
+    being able to take them.
 
 ## Other rules
 - Every cycle of a run passes through a flagged section, but not every section on a cycle is flagged:
@@ -52,6 +59,8 @@ None.
   short and stopped it. A run that's cut short stops it even if that run's ending is `crashed`.
 - A family that deadlocks or crashes counts toward a sweep's limit on runs. Allowed no runs, a sweep
   gives up.
+- If a search or a sweep finds no new violation, a run that didn't finish or the limit on runs
+  decides its answer before a known violation does. The unfinished run may have known violations.
 - A name is declared before it's used and can't hide another. A program has at most 65,536 threads,
   and an expression nests less than 200 deep, counting each parenthesis and each operator's right
   side.
