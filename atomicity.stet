@@ -71,8 +71,11 @@ pub fn Program.run(
   Runner.new(@code, schedule, max_steps, kept_per_line).finish()
 }
 
-// Looks for a schedule under which a section is broken.
-pub fn Program.search(self, limits: Limits = Limits {}) -> Verdict { search.search(@code, limits) }
+// Looks for a schedule under which a section is broken. It goes on past runs whose violations are
+// all on `known_lines`, but never clears a program that has any.
+pub fn Program.search(self, limits: Limits = Limits {}, known_lines: [Int] = []) -> Verdict {
+  search.search(@code, limits, known_lines)
+}
 
 // Like a search, but skips each schedule that only differs from another in steps that don't
 // interfere. So it can clear much larger programs.

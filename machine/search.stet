@@ -6,9 +6,10 @@ import ./runner { Run, Runner, Schedule, Switch }
 
 pub data Limits { max_runs: Size = 100_000, max_steps: Size = 10_000 }
 
-// The search ends with the first of these that applies. Only `serializable` clears the program.
+// The search ends with the first of these that applies. Only `serializable` clears the program, so
+// if it would get that far with known violations, it's flagged with the first run that has one.
 pub type Verdict =
-  | flagged(Run)        // A run has a violation, and none with fewer switches does.
+  | flagged(Run)        // A run has a new violation, and none with fewer switches does.
   | unfinished(Run)     // A run deadlocked, crashed or reached `max_steps`.
   | gave_up             // There are more schedules than `max_runs`.
   | serializable(Size)  // The program has this many schedules, and they all passed.
@@ -17,10 +18,18 @@ pub type Verdict =
 type Frontier { waiting: Deque<List<Switch>> = Deque(), room: Size, has_overflowed: Bool = false }
   claim @room == 0 or not @has_overflowed
 
-pub fn search(code: Frozen<Code>, limits: Limits) -> Verdict {
-  // The program is flagged if any run that was tried has a violation, and is only cleared if they
-  // all finished. That every schedule gets tried is only tested.
-  claim (result is :flagged(_)) == any try_schedule returned run { not run.violations.is_empty() }
+pub fn search(code: Frozen<Code>, limits: Limits, known_lines: [Int] = []) -> Verdict {
+  // With no known lines, the program is flagged if any run that was tried has a violation.
+  claim if known_lines.is_empty() {
+    (result is :flagged(_)) == any try_schedule returned run { not run.violations.is_empty() }
+  }
+
+  // It's only cleared if they all finished, with no violation. That every schedule gets tried is
+  // only tested.
+  claim if result is :serializable(_) {
+    every try_schedule returned run { run.violations.is_empty() }
+  }
+
   claim if result is :serializable(_) | :gave_up {
     every try_schedule returned run { run.ending == :finished and run.crashes.is_empty() }
   }
@@ -33,7 +42,9 @@ pub fn search(code: Frozen<Code>, limits: Limits) -> Verdict {
   claim if result is :flagged(run) { not run.violations.is_empty() }
   claim if result is :unfinished(run) { run.ending != :finished }
 
-  var frontier = Frontier { room: limits.max_runs }, unfinished: Run? = none
+  known = Set.of(known_lines)
+  var frontier = Frontier { room: limits.max_runs }
+  var unfinished: Run? = none, passed_over: Run? = none
   frontier.offer([])
   while frontier.waiting.pop_front() is some(switches) {
     // Each schedule that has taken up room has been tried, or is still waiting.
@@ -43,12 +54,22 @@ pub fn search(code: Frozen<Code>, limits: Limits) -> Verdict {
       panic("a switch is only made to a thread that could take that step")
     }
 
-    if not run.violations.is_empty() { return :flagged(run) }
+    if has_new_violation(run, known) { return :flagged(run) }
+    if not run.violations.is_empty() and passed_over is none { passed_over = run }
     if run.ending != :finished and unfinished is none { unfinished = run }
   }
 
   if unfinished is some(run) { return :unfinished(run) }
-  if frontier.has_overflowed { :gave_up } else { :serializable(limits.max_runs - frontier.room) }
+  if frontier.has_overflowed { return :gave_up }
+  if passed_over is some(run) {
+    :flagged(run)
+  } else {
+    :serializable(limits.max_runs - frontier.room)
+  }
+}
+
+pub fn has_new_violation(run: Run, known_lines: Set<Int>) -> Bool {
+  run.line_counts.any(it => not known_lines.has(it.line))
 }
 
 // Runs a schedule, and offers each one that adds a switch after its last. Every interleaving is

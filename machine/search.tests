@@ -8,8 +8,8 @@ import ./programs { draw }
 import ./runner { Ending }
 import ./samples { compile_lines, leaky_counter, sound_counter }
 
-fn verdict(lines: Str, limits: Limits = Limits {}) -> Verdict {
-  search(Frozen.of(compile_lines(lines)), limits)
+fn verdict(lines: Str, limits: Limits = Limits {}, known_lines: [Int] = []) -> Verdict {
+  search(Frozen.of(compile_lines(lines)), limits, known_lines)
 }
 
 test "a lost update is found with a single switch" {
@@ -146,4 +146,21 @@ test "the drawn programs get each kind of verdict, and some need several switche
   for ending in [Ending.deadlocked, :crashed, :out_of_steps] {
     expect verdicts.count(it => it is :unfinished(run) and run.ending == ending) > 20
   }
+}
+
+// There are six schedules, and four of them lose an increment on line 4.
+const racy = "shared x = 0;thread a, b;atomic s;x = x + 1;end;end"
+
+test "a run that's passed over counts toward the limit on runs" {
+  expect verdict(racy, Limits { max_runs: 5 }) is :flagged(_)
+  expect verdict(racy, Limits { max_runs: 5 }, [4]) == :gave_up
+  expect verdict(racy, Limits { max_runs: 6 }, [4]) == verdict(racy)
+}
+
+test "a run that's passed over is still shown if it crashes, even on the known line" {
+  // Thread a only divides by zero if b's write comes between its two reads.
+  lines = "shared x = 0;thread a;atomic s;local v = 1 / (x - x + 1);end;end;thread b;x = 1;end"
+  :flagged(run) = verdict(lines) else panic("x can change between its two reads")
+  expect run.crashes.map(it => it.line) == [4]
+  expect verdict(lines, known_lines: [4]) == :unfinished(run)
 }
