@@ -79,8 +79,8 @@ pub fn Program.search(self, limits: Limits = Limits {}, known_lines: [Int] = [])
 
 // Like a search, but skips each schedule that only differs from another in steps that don't
 // interfere. So it can clear much larger programs.
-pub fn Program.sweep(self, limits: Limits = Limits {}) -> SweepVerdict {
-  sweep.sweep(@code, limits)
+pub fn Program.sweep(self, limits: Limits = Limits {}, known_lines: [Int] = []) -> SweepVerdict {
+  sweep.sweep(@code, limits, known_lines)
 }
 
 // Shows the interleaving behind a Checker's violation. `label_of` gives your names for an access.

@@ -562,3 +562,39 @@ test "a search shows a deadlock on known lines" {
 test "a search doesn't clear a program whose violations are all known" {
   expect searched_past(shop, [6, 14]) == flagged_run(shop)
 }
+
+fn swept_past(source: Str, known_lines: [Int]) -> Run {
+  :flagged(run) = compile(source).sweep(known_lines: known_lines) else panic("it wasn't flagged")
+  run
+}
+
+test "a sweep looks past either of two bugs to the other" {
+  expect violation_lines(swept_past(shop, each([6], [999, 6, 6]))).has(14)
+  expect violation_lines(swept_past(shop, [14])).has(6)
+}
+
+test "a sweep finds a bug that needs a known one first, and its run shows both" {
+  run = swept_past(chain, [13, 6])
+  expect violation_lines(run) is [_, 18] and run.reports().size == 2
+  expect compile(chain).run(run.schedule, run.steps) == run
+}
+
+test "hundreds of known violations don't hide a new one from a sweep" {
+  expect compile(noisy_hits).sweep(Limits { max_runs: 1 }, [12])
+    == :flagged(compile(noisy_hits).run(:switches([])))
+}
+
+test "a sweep clears a mended program, whatever lines are known" {
+  known_lines: List<Int> = each([], [7, 14])
+  expect compile(mended_shop).sweep(known_lines: known_lines) == :serializable(6)
+  expect compile(mended_shop).sweep(Limits { max_runs: 5 }, known_lines) == :gave_up
+}
+
+test "a sweep shows a deadlock on known lines, and has tried every family" {
+  :unfinished(run, true) = compile(stuck).sweep(known_lines: [5, 9]) else panic("it deadlocks")
+  expect run.ending == :deadlocked and run.waits.map(it => (it.thread, it.line)) == [(0, 5), (1, 9)]
+}
+
+test "a sweep doesn't clear a program whose violations are all known" {
+  expect swept_past(shop, [6, 14]) == swept_past(shop, [])
+}

@@ -61,11 +61,8 @@ pub fn search(code: Frozen<Code>, limits: Limits, known_lines: [Int] = []) -> Ve
 
   if unfinished is some(run) { return :unfinished(run) }
   if frontier.has_overflowed { return :gave_up }
-  if passed_over is some(run) {
-    :flagged(run)
-  } else {
-    :serializable(limits.max_runs - frontier.room)
-  }
+  if passed_over is some(run) { return :flagged(run) }
+  :serializable(limits.max_runs - frontier.room)
 }
 
 pub fn has_new_violation(run: Run, known_lines: Set<Int>) -> Bool {

@@ -3,35 +3,40 @@
 import ./code { Code }
 import ./families { Families }
 import ./runner { Run, Runner, Schedule }
-import ./search { Limits }
+import ./search { Limits, has_new_violation }
 import ./timeline { Timeline }
 
-// The sweep ends with the first of these that applies. Only `serializable` clears the program.
+// The sweep ends with the first of these that applies. Only `serializable` clears the program, so
+// if it would get that far with known violations, it's flagged with the first run that has one.
 pub type SweepVerdict =
-  | flagged(Run)  // A run has a violation.
-  // A run deadlocked, crashed or reached `max_steps`. Unless every family was tried to its end, a
-  // violation may still be hiding.
+  | flagged(Run)  // A run has a new violation.
+  // A run deadlocked, crashed or reached `max_steps`. `has_tried_all` says that every family was
+  // tried to its end and had no violation, known or new. Otherwise one may still be hiding.
   | unfinished(run: Run, has_tried_all: Bool)
   | gave_up             // There are more families than `max_runs`.
   | serializable(Size)  // The program has this many families, and they all passed.
 
 data Trial { run: Run, timeline: Timeline }
 
-pub fn sweep(code: Frozen<Code>, limits: Limits) -> SweepVerdict {
-  // The program is flagged if any run that was tried has a violation, and is only cleared if they
-  // all finished. That every family gets tried is only tested.
-  claim (result is :flagged(_))
-    == any try_family returned trial { not trial.run.violations.is_empty() }
+pub fn sweep(code: Frozen<Code>, limits: Limits, known_lines: [Int] = []) -> SweepVerdict {
+  // With no known lines, the program is flagged if any run that was tried has a violation.
+  claim if known_lines.is_empty() {
+    (result is :flagged(_)) == any try_family returned trial { not trial.run.violations.is_empty() }
+  }
+
+  // It's only cleared if they all finished. That every family gets tried is only tested.
   claim if result is :serializable(_) | :gave_up {
     every try_family returned trial {
       trial.run.ending == :finished and trial.run.crashes.is_empty()
     }
   }
 
-  // It only says that it tried every family if none was left, and no run was cut short.
+  // It only says that it tried every family if none was left, and no run was cut short or had a
+  // violation.
   claim if result is :serializable(_) | :unfinished(_, true) {
-    (last Families.advance returned false)
-      and every try_family returned trial { not trial.run.is_cut_short }
+    (last Families.advance returned false) and every try_family returned trial {
+      not trial.run.is_cut_short and trial.run.violations.is_empty()
+    }
   }
 
   // It keeps to its limit, only gives up there, and its count is of the runs that it made.
@@ -43,18 +48,26 @@ pub fn sweep(code: Frozen<Code>, limits: Limits) -> SweepVerdict {
   claim if result is :flagged(run) { not run.violations.is_empty() }
   claim if result is :unfinished(run, _) { run.ending != :finished }
 
-  var families = Families.new(code), unfinished: Run? = none, tried: Size = 0, has_more = true
+  known = Set.of(known_lines)
+  var families = Families.new(code), tried: Size = 0, has_more = true
+  var unfinished: Run? = none, passed_over: Run? = none
   while has_more and tried < limits.max_runs {
     Trial { run, timeline } = try_family(code, families.schedule(), limits.max_steps)
     tried += 1
-    if not run.violations.is_empty() { return :flagged(run) }
+    if has_new_violation(run, known) { return :flagged(run) }
+    if not run.violations.is_empty() and passed_over is none { passed_over = run }
     if run.is_cut_short { return :unfinished(unfinished else run, false) }
     if run.ending != :finished and unfinished is none { unfinished = run }
     has_more = families.advance(timeline)
   }
 
-  if unfinished is some(run) { return :unfinished(run, not has_more) }
-  if has_more { :gave_up } else { :serializable(tried) }
+  if unfinished is some(run) {
+    return :unfinished(run, not has_more and passed_over is none)
+  }
+
+  if has_more { return :gave_up }
+  if passed_over is some(run) { return :flagged(run) }
+  :serializable(tried)
 }
 
 fn try_family(code: Frozen<Code>, schedule: Schedule, max_steps: Size) -> Trial {

@@ -7,8 +7,8 @@ import ./programs { draw }
 import ./runner { Ending }
 import ./samples { compile_lines, leaky_counter, sound_counter }
 
-fn verdict(lines: Str, limits: Limits = Limits {}) -> SweepVerdict {
-  sweep(Frozen.of(compile_lines(lines)), limits)
+fn verdict(lines: Str, limits: Limits = Limits {}, known_lines: [Int] = []) -> SweepVerdict {
+  sweep(Frozen.of(compile_lines(lines)), limits, known_lines)
 }
 
 test "a lost update is flagged, and the mended program is cleared" {
@@ -45,6 +45,30 @@ test "a step that overtakes may itself be past the limit on steps" {
   lines = "shared x = 0;thread a;x = 1;end;thread b;await x == 0;end"
   expect verdict(lines, Limits { max_steps: 1 }) is :unfinished(_, false)
   expect verdict(lines, Limits { max_steps: 2 }) is :unfinished(_, true)
+}
+
+// There are four families, and two of them lose an increment on line 4.
+const racy = "shared x = 0;thread a, b;atomic s;x = x + 1;end;end"
+
+test "a family that's passed over counts toward the limit on runs" {
+  expect verdict(racy, Limits { max_runs: 3 }) is :flagged(_)
+  expect verdict(racy, Limits { max_runs: 3 }, [4]) == :gave_up
+  expect verdict(racy, Limits { max_runs: 4 }, [4]) == verdict(racy)
+}
+
+test "a sweep that passed over a violation doesn't say that it tried every family" {
+  lines = "{racy};thread c;await x == 9;end"
+  expect verdict(lines.replace("x + 1", "1")) is :unfinished(_, true)
+  expect verdict(lines, known_lines: [4]) is :unfinished(run, false) and run.ending == :deadlocked
+}
+
+test "a run that's cut short stops a sweep, unless it has a new violation to flag" {
+  lines = "shared x = 0;thread a, b;atomic s;local v = x;while v < 1;v = 1;end;x = v;end;"
+    + "while 1;end;end"
+
+  limits = Limits { max_steps: 9 }
+  :flagged(run) = verdict(lines, limits) else panic("the threads take turns inside the section")
+  expect verdict(lines, limits, [8]) == :unfinished(run, false)
 }
 
 // How one run of the interpreter went.
