@@ -50,6 +50,17 @@ fn expect_same_violations(run: Run, cuts: [Access<(Int, Int)>], kept_per_line: I
     .map(line => { LineCount { line, count: lines.count(it => it == line) } })
 }
 
+// The line of each access that closes a cycle, in the order that they happened.
+pub fn closing_lines(accesses: [Access<(Int, Int)>]) -> List<Int> {
+  var cuts = List<Access<(Int, Int)>>()
+  if has_serial_order(accesses, cuts) { return [] }
+  for at, access in accesses {
+    if not has_serial_order(accesses[..at + 1], cuts) { cuts.push(access) }
+  }
+
+  cuts.map(cut => cut.note.0)
+}
+
 // Has the interpreter follow a run's trace, and expects the same steps, reports and ending.
 pub fn expect_same_run(program: Drawn, run: Run, kept_per_line: Int = 100) {
   var plain = Interpreter.new(program), cuts = List<Access<(Int, Int)>>()

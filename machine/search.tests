@@ -1,9 +1,8 @@
-import ../checker/model as plain_checker { has_serial_order }
 import ./arithmetic { Cause }
 import ./compiler { compile }
 import ./interpreter { Interpreter }
 import ./machine { Machine }
-import ./model { expect_same_run }
+import ./model { closing_lines, expect_same_run }
 import ./programs { draw }
 import ./runner { Ending }
 import ./samples { compile_lines, leaky_counter, sound_counter }
@@ -86,14 +85,15 @@ test "the search agrees with trying each thread at each step" {
   }
 }
 
-// How one run of the interpreter went. A switch is a step that isn't taken in turn.
-data Outcome { switches: Int, is_flagged: Bool, is_finished: Bool }
+// How one run of the interpreter went. A switch is a step that isn't taken in turn, and `lines` are
+// those of its violations.
+data Outcome { switches: Int, lines: List<Int>, is_finished: Bool }
 
 fn every_outcome(plain: Interpreter, steps_left: Int, switches: Int = 0) -> List<Outcome> {
   ready = plain.ready()
   if ready.is_empty() or steps_left == 0 {
-    is_flagged = not has_serial_order(plain.accesses, [])
-    return [Outcome { switches, is_flagged, is_finished: plain.ending() == :finished }]
+    lines = closing_lines(plain.accesses)
+    return [Outcome { switches, lines, is_finished: plain.ending() == :finished }]
   }
 
   ready.flat_map(thread => {
@@ -119,7 +119,7 @@ fn checked_verdict(seed: Int, has_awaits: Bool = false) -> Verdict {
     expect Runner.new(code, run.schedule, run.steps).finish() == run
   }
 
-  if outcomes.filter(it => it.is_flagged).map(it => it.switches).min() is some(fewest) {
+  if outcomes.filter(it => not it.lines.is_empty()).map(it => it.switches).min() is some(fewest) {
     expect found is :flagged(run) and not run.violations.is_empty() and switch_count(run) == fewest
   } else if outcomes.any(it => not it.is_finished) {
     expect found is :unfinished(run) and run.ending != :finished
@@ -163,4 +163,47 @@ test "a run that's passed over is still shown if it crashes, even on the known l
   :flagged(run) = verdict(lines) else panic("x can change between its two reads")
   expect run.crashes.map(it => it.line) == [4]
   expect verdict(lines, known_lines: [4]) == :unfinished(run)
+}
+
+// Searches a drawn program again and again, with each new line that's found added to the known
+// ones. Expects the verdicts that all of the interpreter's runs call for, and returns them.
+fn checked_hunt(seed: Int, has_awaits: Bool) -> List<Verdict> {
+  (program, max_steps) = (draw(seed, 2, 2, has_awaits), 7)
+  outcomes = every_outcome(Interpreter.new(program), max_steps)
+  code = Frozen.of(compile(program.source))
+  var known_lines: List<Int> = [0], verdicts = List<Verdict>()
+  loop {
+    found = search(code, Limits { max_runs: outcomes.size, max_steps }, known_lines)
+    verdicts.push(found)
+    if found is :flagged(run) | :unfinished(run) { expect_same_run(program, run) }
+
+    with_new = outcomes.filter(it => it.lines.any(line => not known_lines.has(line)))
+    fewest = with_new.map(it => it.switches).min() else break
+    :flagged(run) = found else panic("a new violation was passed over")
+    line = run.line_counts.first_where(it => not known_lines.has(it.line))?.line
+    known_lines.push(line else panic("it stopped at a run with no new violation"))
+    expect switch_count(run) == fewest
+  }
+
+  last = verdicts[verdicts.size - 1]
+  if outcomes.any(it => not it.is_finished) {
+    expect last is :unfinished(run) and run.ending != :finished
+  } else {
+    expect last == if verdicts.size == 1 { :serializable(outcomes.size) } else { verdicts[0] }
+    expect search(code, Limits { max_runs: outcomes.size - 1, max_steps }, known_lines) == :gave_up
+  }
+
+  verdicts
+}
+
+test "searches go from each of a drawn program's bugs to the next, and miss none" (seed: Int) {
+  _ = checked_hunt(seed, each(false, true))
+}
+
+test "plenty of the drawn programs have a second bug, and their last search ends in either way" {
+  set_time_limit(120s)
+  hunts = List.filled_by(1000, seed => checked_hunt(seed, seed % 2 == 0))
+  expect hunts.count(it => it is [_, :flagged(_), _, ..]) > 50
+  expect hunts.count(it => it is [_, .., :flagged(_)]) > 20
+  expect hunts.count(it => it is [_, .., :unfinished(_)]) > 50
 }

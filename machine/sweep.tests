@@ -138,3 +138,58 @@ test "the drawn programs get each kind of verdict" {
     expect verdicts.count(it => it is :unfinished(run, true) and run.ending == ending) > 20
   }
 }
+
+// The run of each family, up to the first that's cut short, and whether any were left untried.
+fn family_runs(code: Frozen<Code>, limits: Limits) -> (List<Run>, Bool) {
+  var families = Families.new(code), runs = List<Run>()
+  while runs.size < limits.max_runs {
+    Trial { run, timeline } = try_family(code, families.schedule(), limits.max_steps)
+    runs.push(run)
+    if run.is_cut_short { break }
+    if not families.advance(timeline) { return (runs, false) }
+  }
+
+  (runs, true)
+}
+
+// Sweeps a drawn program again and again, with each new line that's found added to the known ones.
+// Expects the verdicts that its families' runs call for, and returns them.
+fn checked_hunt(seed: Int, has_awaits: Bool) -> List<SweepVerdict> {
+  (program, limits) = (draw(seed, 2, 2, has_awaits), Limits { max_runs: 40, max_steps: 30 })
+  code = Frozen.of(compile(program.source))
+  (runs, has_more) = family_runs(code, limits)
+  var known_lines: List<Int> = [0], verdicts = List<SweepVerdict>()
+  for run in runs {
+    for line in run.line_counts.map(it => it.line) {
+      if known_lines.has(line) { continue }
+      expect_same_run(program, run)
+      expect sweep(code, limits, known_lines) == :flagged(run)
+      verdicts.push(:flagged(run))
+      known_lines.push(line)
+    }
+  }
+
+  last = sweep(code, limits, known_lines)
+  if runs.first_where(run => run.ending != :finished) is some(run) {
+    expect last == :unfinished(run, not has_more and verdicts.is_empty())
+  } else if has_more {
+    expect last == :gave_up
+  } else {
+    expect last == (verdicts.first() else :serializable(runs.size))
+  }
+
+  verdicts + [last]
+}
+
+test "sweeps go from each bug in a drawn program's runs to the next, and miss none" (seed: Int) {
+  _ = checked_hunt(seed, each(false, true))
+}
+
+test "plenty of the drawn programs have a second bug, and their last sweep ends in each way" {
+  set_time_limit(120s)
+  hunts = List.filled_by(1000, seed => checked_hunt(seed, seed % 2 == 0))
+  expect hunts.count(it => it is [_, :flagged(_), _, ..]) > 50
+  expect hunts.count(it => it is [_, .., :flagged(_)]) > 50
+  expect hunts.count(it => it is [_, .., :unfinished(_, _)]) > 50
+  expect hunts.count(it => it is [_, .., :gave_up]) > 50
+}
