@@ -45,6 +45,20 @@ pub type Run {
   claim if @ending != :crashed { @is_cut_short == (@ending == :out_of_steps) }
   claim if @is_cut_short { @waits.is_empty() }
 
+  // The lines that are counted are just those of the violations that are kept.
+  claim every violation in @violations {
+    any it in @line_counts { it.line == violation.closing_access().note.line }
+  }
+
+  claim every it in @line_counts {
+    any violation in @violations { it.line == violation.closing_access().note.line }
+  }
+
+// Whether the run has a violation on a line that isn't listed.
+pub spec fn has_unlisted_violation(run: Run, lines: [Int]) -> Bool {
+  any violation in run.violations { not lines.has(violation.closing_access().note.line) }
+}
+
 // Shows the interleaving behind each violation that was kept.
 pub fn Run.reports(self) -> List<Text> {
   @violations.map(violation => report.explain(violation, access => listing.label(@code, access)))

@@ -2,7 +2,7 @@
 
 import ../checker/conflict { Thread }
 import ./code { Code }
-import ./runner { Run, Runner, Schedule, Switch }
+import ./runner { Run, Runner, Schedule, Switch, has_unlisted_violation }
 
 pub data Limits { max_runs: Size = 100_000, max_steps: Size = 10_000 }
 
@@ -19,6 +19,25 @@ type Frontier { waiting: Deque<List<Switch>> = Deque(), room: Size, has_overflow
   claim @room == 0 or not @has_overflowed
 
 pub fn search(code: Frozen<Code>, limits: Limits, known_lines: [Int] = []) -> Verdict {
+  // A run with a new violation is never passed over. The search stops there, and shows it.
+  claim every try_schedule returned run {
+    if has_unlisted_violation(run, known_lines) {
+      result is :flagged(shown) and identical(shown, run)
+    }
+  }
+
+  claim before try_schedule {
+    every try_schedule returned run { not has_unlisted_violation(run, known_lines) }
+  }
+
+  // Known violations only flag the program once nothing else stands in the way of clearing it.
+  claim if result is :flagged(shown) and not has_unlisted_violation(shown, known_lines) {
+    (last try_schedule(frontier: left) returned _
+        and left.waiting.is_empty()
+        and not left.has_overflowed)
+      and every try_schedule returned run { run.ending == :finished }
+  }
+
   // With no known lines, the program is flagged if any run that was tried has a violation.
   claim if known_lines.is_empty() {
     (result is :flagged(_)) == any try_schedule returned run { not run.violations.is_empty() }
@@ -49,6 +68,13 @@ pub fn search(code: Frozen<Code>, limits: Limits, known_lines: [Int] = []) -> Ve
   while frontier.waiting.pop_front() is some(switches) {
     // Each schedule that has taken up room has been tried, or is still waiting.
     invariant try_schedule.calls.size + frontier.waiting.size + frontier.room == limits.max_runs
+    invariant if unfinished is none {
+      every try_schedule returned run { run.ending == :finished and run.crashes.is_empty() }
+    }
+
+    invariant if passed_over is not none {
+      last try_schedule(frontier: left) returned _ and identical(left, frontier)
+    }
 
     run = try_schedule(code, switches, limits.max_steps, edit frontier) catch _ {
       panic("a switch is only made to a thread that could take that step")

@@ -2,7 +2,7 @@
 
 import ./code { Code }
 import ./families { Families }
-import ./runner { Run, Runner, Schedule }
+import ./runner { Run, Runner, Schedule, has_unlisted_violation }
 import ./search { Limits, has_new_violation }
 import ./timeline { Timeline }
 
@@ -19,6 +19,23 @@ pub type SweepVerdict =
 data Trial { run: Run, timeline: Timeline }
 
 pub fn sweep(code: Frozen<Code>, limits: Limits, known_lines: [Int] = []) -> SweepVerdict {
+  // A run with a new violation is never passed over. The sweep stops there, and shows it.
+  claim every try_family returned trial {
+    if has_unlisted_violation(trial.run, known_lines) {
+      result is :flagged(shown) and identical(shown, trial.run)
+    }
+  }
+
+  claim before try_family {
+    every try_family returned trial { not has_unlisted_violation(trial.run, known_lines) }
+  }
+
+  // Known violations only flag the program once nothing else stands in the way of clearing it.
+  claim if result is :flagged(shown) and not has_unlisted_violation(shown, known_lines) {
+    (last Families.advance returned false)
+      and every try_family returned trial { trial.run.ending == :finished }
+  }
+
   // With no known lines, the program is flagged if any run that was tried has a violation.
   claim if known_lines.is_empty() {
     (result is :flagged(_)) == any try_family returned trial { not trial.run.violations.is_empty() }

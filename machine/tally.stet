@@ -76,6 +76,10 @@ pub spec fn are_counts_of(counts: [LineCount], closers: [Access<Site>]) -> Bool 
 // Lists the lines that have a violation, in order.
 pub fn Tally.line_counts(self) -> List<LineCount> {
   claim are_counts_of(result, @closers)
+  claim every violation in @kept {
+    any it in result { it.line == violation.closing_access().note.line }
+  }
 
+  prove every closer in @kept_closers() { count_on(@closers, closer.note.line) > 0 }
   @counts.map((line, count) => LineCount { line, count }).sorted_by(it => it.line)
 }
