@@ -598,3 +598,16 @@ test "a sweep shows a deadlock on known lines, and has tried every family" {
 test "a sweep doesn't clear a program whose violations are all known" {
   expect swept_past(shop, [6, 14]) == swept_past(shop, [])
 }
+
+test "a sweep goes by its one run of a family, though another would close on a new line" {
+  // Once both threads have read, the later write closes the cycle, and the writes don't interfere.
+  skew = "shared x = 0;shared y = 0;thread a;atomic s;y = x;end;end;thread b;atomic s;x = y;end;end".replace(
+    ";",
+    "\n",
+  )
+
+  run = swept_past(skew, [])
+  known_lines = violation_lines(run)
+  expect swept_past(skew, known_lines) == run
+  expect (known_lines + violation_lines(searched_past(skew, known_lines))).sorted() == [5, 10]
+}
