@@ -77,16 +77,80 @@ match atomicity.compile(bank).sweep() {
 ```
 A sweep gives the first of those answers that applies. It goes on past deadlocks and crashes, and
 stops at its first run that has a violation or is cut short by `max_steps`. Its flagged run may have
-many more switches than it needs. The same program and limits always give the same answer.
+many more switches than it needs. The same program and arguments always give the same answer.
 
 Neither can clear a thread that spins while it waits, so have it `await`.
+
+## From one bug to the next
+You don't have to mend one bug to see the next. Give a search or a sweep the lines that you already
+know about, and it passes over each run whose violations are all on them. A violation's line is that
+of the access that closes its cycle, as in `run.line_counts`, so one race can have several.
+
+```stet
+import local/atomicity
+
+const shop = """
+  shared visits = 0
+  shared stock = 1
+  mutex m
+  thread ann, bob
+    atomic count
+      visits = visits + 1
+    end
+    atomic buy
+      lock m
+      local left = stock
+      unlock m
+      if left > 0
+        lock m
+        stock = left - 1
+        unlock m
+      end
+    end
+  end
+  """
+
+fn main() {
+  program = atomicity.compile(shop)
+  var known = List<Int>()
+  while program.search(known_lines: known) is :flagged(run) {
+    new_lines = run.line_counts.map(it => it.line).filter(line => not known.has(line))
+    if new_lines.is_empty() {
+      Console.print("Every schedule was tried, and only lines {known} have violations.")
+      break
+    }
+
+    Console.print("New on lines {new_lines}:\n{run.reports().join("\n")}")
+    known.extend(new_lines)
+  }
+}
+```
+That shows the visit counter on line 6, then the stock on line 14, and then says that there are no
+others. If the loop ends without saying so, a run didn't finish or the search gave up.
+
+It stops at the first run that has a new violation, and for a search no run with fewer switches has
+one. That's an ordinary run, so its counts, reports and trace include any known violations. Runs
+that are passed over count toward `max_runs`. The list can be in any order, and can have repeats and
+numbers that aren't lines. It excuses no deadlock or crash.
+
+**Known violations are still violations, so they keep a program from being cleared.** If it passes
+over one and finds nothing new, the answer is the first of these that applies:
+
+| Answer | When |
+|-|-|
+| `:unfinished` | A run didn't finish. A sweep's `has_tried_all` is then always false. |
+| `:gave_up` | There are more schedules or families than `max_runs`. |
+| `:flagged`, with the first run that it passed over | It tried them all. Only in this case does a flagged run have no new line. |
+
+A sweep goes by its one run of each family, and another schedule of that family may close a cycle on
+another line. So a search can find new lines that a sweep doesn't.
 
 ## The machine
 | Call | What it does |
 |-|-|
 | `compile(source)` | Returns a Program, or fails with a line and a message. A text with no thread and no other error fails on line 1. |
-| `program.search(Limits { max_runs, max_steps })` | Tries schedules, simplest first. The defaults are 100,000 runs of up to 10,000 steps. Only `:serializable` says that all were tried and passed. |
-| `program.sweep(Limits { max_runs, max_steps })` | Tries up to `max_runs` families, with the same defaults. Only `:serializable` says that all were tried and passed. |
+| `program.search(Limits { max_runs, max_steps }, known_lines)` | Tries schedules, simplest first. The defaults are 100,000 runs of up to 10,000 steps, and no known lines. Only `:serializable` says that all were tried and passed. |
+| `program.sweep(Limits { max_runs, max_steps }, known_lines)` | Tries up to `max_runs` families, with the same defaults. Only `:serializable` says that all were tried and passed. |
 | `program.run(:random(seed), max_steps, kept_per_line)` | Runs once, picking a thread at random for each step. The defaults are 100 million steps, and 100 violations kept for each line. |
 | `program.run(:switches([Switch { step: 4, thread: 1 }]))` | Runs once, with the threads taking turns except at those steps. Fails if they're out of order or one can't be made. |
 | `program.run(run.schedule, run.steps)` | Repeats any run. Without `run.steps`, one that was cut short would go further. If you gave it a `kept_per_line`, give that again too. |
@@ -180,6 +244,8 @@ A sweep runs each family's schedule about twice, and no others. Five threads tha
 twice have 113,400 families, and take a second and under 2 MB. A thread that never interferes adds
 no families, only its own steps to each run. A sweep keeps about 100 bytes for each step of the run
 that it's on, and the way back to its first run, but nothing of the families that it has finished.
+Of the runs that a search or a sweep passes over, it keeps only the first, and the first that
+didn't finish.
 
 ## What's proved and what's tested
 **Proved of a Checker,** for any calls in any order. The proofs keep the whole run
@@ -202,22 +268,29 @@ that it's on, and the way back to its first run, but nothing of the families tha
 
 **Proved of the machine:** each step that reads, awaits or writes is passed to the checker with its
 thread, variable and value. A Run has no violations if and only if those accesses have a serial
-order, and its violations name only those accesses. A Run that lists a crash ends as `crashed`. A
-search answers `:flagged` if and only if a run that it tried has a violation. It answers
-`:serializable` or `:gave_up` only if every run that it tried ended as `finished`, and `:gave_up`
-only after making `max_runs` of them. A thread can be picked if and only if it hasn't stopped and
-isn't waiting for a held mutex or a false condition, though that the machine notes each stop, lock
-and wait for a mutex is only tested. Every Program has a thread, because `compile` checks that on
-every call.
+order, and its violations name only those accesses. A Run that lists a crash ends as `crashed`. With no
+known lines, a search answers `:flagged` if and only if a run that it tried has a violation. Any
+search answers `:serializable` or `:gave_up` only if every run that it tried ended as `finished`,
+and `:gave_up` only after making `max_runs` of them. A thread can be picked if and only if it hasn't
+stopped and isn't waiting for a held mutex or a false condition, though that the machine notes each
+stop, lock and wait for a mutex is only tested. Every Program has a thread, because `compile` checks
+that on every call.
 
 **Proved of an await:** a thread that has come to one can step if and only if that await's
 condition, given the thread's own locals and the variable's present value, lets it pass. Compiling a
 condition and working it out are only tested.
 
-**Proved of a sweep:** it answers `:flagged` if and only if a run that it tried has a violation, and
-`:serializable` or `:gave_up` only if they all finished. It tries at most `max_runs`, only gives up
-after that many, and its count is of those that it tried. It doesn't say that it tried every family
-if a run was cut short. That its runs cover every family is only tested.
+**Proved of a sweep:** with no known lines, it answers `:flagged` if and only if a run that it tried
+has a violation. Any sweep answers `:serializable` or `:gave_up` only if they all finished. It tries
+at most `max_runs`, only gives up after that many, and its count is of those that it tried. It
+doesn't say that it tried every family if a run was cut short or had a violation. That its runs
+cover every family is only tested.
+
+**Proved of known lines:** a search or a sweep stops at the first run it tries that has a violation
+on any other line, and is flagged with that run. It never answers `:serializable` if a run that it
+tried has a violation, known or new. It's only flagged with a run that has nothing new if it had no
+more to try, and every run finished. That it then shows the first that it passed over is only
+tested.
 
 **Proved of a Run's violations:** every one is counted, in the total and under the line of the
 access that closes it. `line_counts` has just the lines that have any, in order. The run keeps the
@@ -232,7 +305,8 @@ never lost.
   programs are compared step by step with a plain interpreter, as are their traces and the rows of
   their reports.
 - That a search tries every schedule, once, and that its flagged run has the fewest switches. Its
-  verdicts on drawn programs are compared with all of the interpreter's runs of up to eight steps.
+  verdicts on drawn programs are compared with all of the interpreter's runs of up to eight steps,
+  or seven with known lines.
 - That a sweep tries every family, once, so that skipping schedules hides nothing. Its families for
   drawn programs of up to five threads are compared with those found by trying each thread at each
   step, and its verdicts with all of the interpreter's runs of up to eight steps.
@@ -243,6 +317,7 @@ never lost.
   that an ended section's memory is freed, and that idle threads add little to a step's time.
 - That a sweep's memory doesn't grow with its runs, and that threads which never interfere add
   little to its time.
+- That passing over runs takes little memory, and a long list of known lines little time.
 - That a program means the same with any line ends. Drawn texts are compared with their LF versions.
 - Errors in a program's text and the wording of reports, which are tested by examples.
 
