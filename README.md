@@ -126,7 +126,8 @@ fn main() {
 }
 ```
 That shows the visit counter on line 6, then the stock on line 14, and then says that there are no
-others. If the loop ends without saying so, a run didn't finish or the search gave up.
+others. If the loop ends without saying so, the program was cleared, a run didn't finish or the
+search gave up.
 
 It stops at the first run that has a new violation, and for a search no run with fewer switches has
 one. That's an ordinary run, so its counts, reports and trace include any known violations. Runs
@@ -144,6 +145,9 @@ over one and finds nothing new, the answer is the first of these that applies:
 
 A sweep goes by its one run of each family, and another schedule of that family may close a cycle on
 another line. So a search can find new lines that a sweep doesn't.
+
+A known line can also hide a bug later in the same section, if that bug's cycles always close on the
+known line first. So look again after you mend one.
 
 ## The machine
 | Call | What it does |
@@ -253,76 +257,75 @@ didn't finish.
 - A run is flagged if and only if its sections have no serial order that preserves every conflict.
   That holds after every call, so the first report comes at the very access that rules one out, and
   neither discarding nodes nor forgetting accesses hides a violation.
-- After that, cutting each section at its reports leaves a serial order, and each report is of a
-  break that the earlier cuts don't mend.
+- A flagged section is cut in two at that access, and checking goes on. The pieces always have a
+  serial order, so no later break is missed, and each report is of one that the earlier cuts don't
+  mend.
 - A violation's edges form a cycle, which the newest access closes. Each names two accesses that the
   checker was given, with their sections and notes, that conflict and came in that order.
 - `read` and `write` always return, and `end` doesn't panic, unless you name a thread or end a
   section that isn't there, run out of memory, or go past 2^56 accesses.
-- Only open sections have nodes. A compaction leaves only accesses that an open section leads to,
-  and at each address at most a write and one read for each thread. Until the next, the history
-  holds at most twice what was left, plus one access for each edge and thread, plus 2,048. These
-  limits count nodes and accesses, and not bytes.
+- Only open sections have nodes. Each time that the checker forgets accesses, it keeps only those
+  that an open section leads to, and at each address at most a write and one read for each thread.
+  Until the next time, it holds at most twice what it kept, plus one access for each edge and
+  thread, plus 2,048. These limits count nodes and accesses, and not bytes.
 - A lost update never leaves a run unflagged, and a run of only reads, or of one thread, is never
   flagged (proved.stet).
 
-**Proved of the machine:** each step that reads, awaits or writes is passed to the checker with its
-thread, variable and value. A Run has no violations if and only if those accesses have a serial
-order, and its violations name only those accesses. A Run that lists a crash ends as `crashed`. With no
-known lines, a search answers `:flagged` if and only if a run that it tried has a violation. Any
-search answers `:serializable` or `:gave_up` only if every run that it tried ended as `finished`,
-and `:gave_up` only after making `max_runs` of them. A thread can be picked if and only if it hasn't
-stopped and isn't waiting for a held mutex or a false condition, though that the machine notes each
-stop, lock and wait for a mutex is only tested. Every Program has a thread, because `compile` checks
-that on every call.
+**Proved of the machine:**
+- Each step that reads, awaits or writes is passed to the checker with its thread, variable and
+  value. A Run has no violations if and only if those accesses have a serial order, and its
+  violations name only those accesses.
+- Every violation is counted, in the total and under the line of the access that closes it.
+  `line_counts` has just the lines that have any, in order. The run keeps the earliest of each line,
+  up to its limit and in the order that they happened, so a line's first is never lost.
+- A Run that lists a crash ends as `crashed`.
+- A thread can step if and only if it hasn't stopped and isn't waiting for a held mutex or a false
+  condition. That the machine notes each stop, lock, unlock and wait for a mutex is only tested.
+- An await goes by its own condition, with the thread's own locals and the variable's present value.
+  Compiling that condition and working it out are only tested.
 
-**Proved of an await:** a thread that has come to one can step if and only if that await's
-condition, given the thread's own locals and the variable's present value, lets it pass. Compiling a
-condition and working it out are only tested.
-
-**Proved of a sweep:** with no known lines, it answers `:flagged` if and only if a run that it tried
-has a violation. Any sweep answers `:serializable` or `:gave_up` only if they all finished. It tries
-at most `max_runs`, only gives up after that many, and its count is of those that it tried. It
-doesn't say that it tried every family if a run was cut short or had a violation. That its runs
-cover every family is only tested.
-
-**Proved of known lines:** a search or a sweep stops at the first run it tries that has a violation
-on any other line, and is flagged with that run. It never answers `:serializable` if a run that it
-tried has a violation, known or new. It's only flagged with a run that has nothing new if it had no
-more to try, and every run finished. That it then shows the first that it passed over is only
-tested.
-
-**Proved of a Run's violations:** every one is counted, in the total and under the line of the
-access that closes it. `line_counts` has just the lines that have any, in order. The run keeps the
-earliest of each line, up to its limit and in the order that they happened, so a line's first is
-never lost.
+**Proved of a search and a sweep,** about the runs that they try. That those runs cover your whole
+program is only tested, so `:serializable` isn't a proof that it has no violation.
+- Each stops at its first run with a new violation, and answers `:flagged` with that run. With no
+  known lines, every violation is new.
+- A flagged run always has a violation. If they're all known, then every run ended as `finished`,
+  and the search or sweep had found no more to try.
+- `:serializable` means that every run ended as `finished`, with no violation, known or new. Its
+  count is of those runs.
+- `:gave_up` means that it tried `max_runs` runs, and all ended as `finished`.
+- A sweep tries at most `max_runs`. Its `has_tried_all` is false if a run was cut short or had a
+  violation.
 
 **Only tested:**
-- That a run's limit for each line is the one that you gave, or else 100, that it changes nothing
-  else, and that each violation that's kept has a report.
-- That a program means what this page says, including where its sections begin and end and when a
-  thread crashes, and that a run follows its schedule and gets the right ending and waits. Drawn
-  programs are compared step by step with a plain interpreter, as are their traces and the rows of
-  their reports.
-- That a search tries every schedule, once, and that its flagged run has the fewest switches. Its
-  verdicts on drawn programs are compared with all of the interpreter's runs of up to eight steps,
-  or seven with known lines.
+- That the limits and known lines which are used are the ones that you gave, or else the defaults.
+- That `kept_per_line` changes nothing else, and that each violation that's kept has a report.
+- That a program means what this page says, including which line an access is on, where its sections
+  begin and end, and when a thread crashes. Drawn programs are compared step by step with a plain
+  interpreter, as are their traces and the rows of their reports.
+- That a run follows its schedule and gets the right ending and waits, so that a deadlock is never
+  called `finished`. The same comparison covers these.
+- That a search tries every schedule, once, and never clears a program that has more than
+  `max_runs` of them. Also that no run with fewer switches than the one shown has a new violation.
+  Its verdicts on drawn programs are compared with all of the interpreter's runs of up to eight
+  steps, or seven with known lines.
 - That a sweep tries every family, once, so that skipping schedules hides nothing. Its families for
   drawn programs of up to five threads are compared with those found by trying each thread at each
   step, and its verdicts with all of the interpreter's runs of up to eight steps.
-- Which cycle is reported when an access closes several, and that compacting doesn't change it.
+- That when every violation is known, the flagged run is the first that was passed over.
+- Which cycle is reported when an access closes several, and that forgetting doesn't change it.
   Runs of up to a million accesses are compared with a plain graph that forgets nothing.
 - That a run's schedule and steps repeat it, and that drawn switches are followed or else refused.
 - That the loads in the table above stay small, that a Run's memory doesn't grow with its length,
   that an ended section's memory is freed, and that idle threads add little to a step's time.
 - That a sweep's memory doesn't grow with its runs, and that threads which never interfere add
-  little to its time.
+  little to its time. REVIEWS.md has a program for which its memory does grow, which is a bug.
 - That passing over runs takes little memory, and a long list of known lines little time.
 - That a program means the same with any line ends. Drawn texts are compared with their LF versions.
 - Errors in a program's text and the wording of reports, which are tested by examples.
 
-**Checked as it runs:** a Checker's threads exist and its sections were begun, and a switch can be
-made. Each cycle is also checked before it's reported, though that's proved never to fail.
+**Checked on every call:** a program has a thread, a Checker's threads exist and its sections were
+begun, and a switch can be made. Each cycle is also checked before it's reported, though that's
+proved never to fail.
 
 The proofs never look at a note, but Stet checks them for one type of note at a time. Here that's
 Int, the machine's Site and those in test/. Your own `stet prove` checks what it needs for yours,
