@@ -30,6 +30,17 @@ pub fn search(code: Frozen<Code>, limits: Limits, known_lines: [Int] = []) -> Ve
     every try_schedule returned run { not has_unlisted_violation(run, known_lines) }
   }
 
+  // Only a new violation can keep a crash or a deadlock from being shown.
+  claim every try_schedule returned run {
+    if run.ending is :crashed | :deadlocked {
+      match result {
+        :flagged(shown) => has_unlisted_violation(shown, known_lines)
+        :unfinished(shown) => shown.ending is :crashed | :deadlocked
+        :gave_up | :serializable(_) => false
+      }
+    }
+  }
+
   // Known violations only flag the program once nothing else stands in the way of clearing it.
   claim if result is :flagged(shown) and not has_unlisted_violation(shown, known_lines) {
     (last try_schedule(frontier: left) returned _

@@ -3,7 +3,7 @@ import ./compiler { compile }
 import ./interpreter { Interpreter }
 import ./machine { Machine }
 import ./model { closing_lines, expect_same_run }
-import ./programs { draw }
+import ./programs { Drawn, draw }
 import ./runner { Ending }
 import ./samples { compile_lines, leaky_counter, sound_counter }
 
@@ -87,19 +87,24 @@ test "the search agrees with trying each thread at each step" {
 
 // How one run of the interpreter went. A switch is a step that isn't taken in turn, and `lines` are
 // those of its violations.
-data Outcome { switches: Int, lines: List<Int>, is_finished: Bool }
+data Outcome { switches: List<Switch>, lines: List<Int>, ending: Ending }
 
-fn every_outcome(plain: Interpreter, steps_left: Int, switches: Int = 0) -> List<Outcome> {
+fn every_outcome(
+  plain: Interpreter,
+  max_steps: Int,
+  step: Int = 1,
+  switches: [Switch] = [],
+) -> List<Outcome> {
   ready = plain.ready()
-  if ready.is_empty() or steps_left == 0 {
-    lines = closing_lines(plain.accesses)
-    return [Outcome { switches, lines, is_finished: plain.ending() == :finished }]
+  if ready.is_empty() or step > max_steps {
+    return [Outcome { switches, lines: closing_lines(plain.accesses), ending: plain.ending() }]
   }
 
   ready.flat_map(thread => {
-    var next = copy plain
+    var next = copy plain, made = copy switches
     _ = next.step(thread)
-    every_outcome(next, steps_left - 1, switches + Int(thread != ready[0]))
+    if thread != ready[0] { made.push(Switch { step, thread: Thread(thread) }) }
+    every_outcome(next, max_steps, step + 1, made)
   })
 }
 
@@ -119,9 +124,10 @@ fn checked_verdict(seed: Int, has_awaits: Bool = false) -> Verdict {
     expect Runner.new(code, run.schedule, run.steps).finish() == run
   }
 
-  if outcomes.filter(it => not it.lines.is_empty()).map(it => it.switches).min() is some(fewest) {
+  flagged = outcomes.filter(it => not it.lines.is_empty())
+  if flagged.map(it => it.switches.size).min() is some(fewest) {
     expect found is :flagged(run) and not run.violations.is_empty() and switch_count(run) == fewest
-  } else if outcomes.any(it => not it.is_finished) {
+  } else if outcomes.any(it => it.ending != :finished) {
     expect found is :unfinished(run) and run.ending != :finished
   } else {
     expect found == :serializable(outcomes.size)
@@ -178,7 +184,7 @@ fn checked_hunt(seed: Int, has_awaits: Bool) -> List<Verdict> {
     if found is :flagged(run) | :unfinished(run) { expect_same_run(program, run) }
 
     with_new = outcomes.filter(it => it.lines.any(line => not known_lines.has(line)))
-    fewest = with_new.map(it => it.switches).min() else break
+    fewest = with_new.map(it => it.switches.size).min() else break
     :flagged(run) = found else panic("a new violation was passed over")
     line = run.line_counts.first_where(it => not known_lines.has(it.line))?.line
     known_lines.push(line else panic("it stopped at a run with no new violation"))
@@ -186,7 +192,7 @@ fn checked_hunt(seed: Int, has_awaits: Bool) -> List<Verdict> {
   }
 
   last = verdicts[verdicts.size - 1]
-  if outcomes.any(it => not it.is_finished) {
+  if outcomes.any(it => it.ending != :finished) {
     expect last is :unfinished(run) and run.ending != :finished
   } else {
     expect last == if verdicts.size == 1 { :serializable(outcomes.size) } else { verdicts[0] }
@@ -206,4 +212,41 @@ test "plenty of the drawn programs have a second bug, and their last search ends
   expect hunts.count(it => it is [_, :flagged(_), _, ..]) > 50
   expect hunts.count(it => it is [_, .., :flagged(_)]) > 20
   expect hunts.count(it => it is [_, .., :unfinished(_)]) > 50
+}
+
+// All of the interpreter's runs, with the fewest switches first and then the earliest.
+fn outcomes_in_order(program: Drawn, max_steps: Int) -> List<Outcome> {
+  every_outcome(Interpreter.new(program), max_steps)
+    .sorted_by(it => (it.switches.size, it.switches.map(switch => (switch.step, switch.thread))))
+}
+
+// Searches a drawn program with several limits on runs, and expects the first of the worst runs
+// within each. Returns whether any search had to look past a run that was out of steps to find a
+// crash or a deadlock.
+fn checked_choice(seed: Int) -> Bool {
+  (program, max_steps) = (draw(seed, 1, 2, has_awaits: true), 5)
+  outcomes = outcomes_in_order(program, max_steps)
+  code = Frozen.of(compile(program.source))
+  var has_looked_past = false
+  for known_lines in [List<Int>(), outcomes.flat_map(it => it.lines)] {
+    for max_runs in [1, 2, 5, 20, outcomes.size] {
+      tried = outcomes.first_items(max_runs)
+      found = search(code, Limits { max_runs, max_steps }, known_lines)
+      if tried.first_where(it => it.lines.any(line => not known_lines.has(line))) is some(first) {
+        expect found is :flagged(run) and run.schedule == :switches(first.switches)
+      } else if tried.first_where(it => it.ending is :crashed | :deadlocked) is some(first) {
+        expect found is :unfinished(run) and run.schedule == :switches(first.switches)
+        if tried[0].ending == :out_of_steps { has_looked_past = true }
+      } else if tried.first_where(it => it.ending == :out_of_steps) is some(first) {
+        expect found is :unfinished(run) and run.schedule == :switches(first.switches)
+      }
+    }
+  }
+
+  has_looked_past
+}
+
+test "a search of a drawn program shows the first of the worst runs that it made" {
+  set_time_limit(120s)
+  expect List.filled_by(2000, seed => checked_choice(seed)).count(it => it) > 50
 }
