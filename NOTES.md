@@ -31,6 +31,8 @@
 14. A run with a new violation is never passed over, however many known ones it has.
 15. With no known lines, a search or a sweep stops at its first violation, and is no slower for
     being able to take them.
+16. If a search made a run that crashed or deadlocked, and found no new violation, it shows me such
+    a run.
 
 ## Other rules
 - Every cycle of a run passes through a flagged section, but not every section on a cycle is flagged:
@@ -52,9 +54,9 @@
 - An await names a variable even on a side of `and` or `or` that's skipped, and always reads it.
 - `await` isn't a reserved word. A line that starts with `await =` is an assignment.
 - Switches beyond `max_steps` are left unused, if they're in order and some thread could still step.
-- A search goes on past a run that didn't finish, in case a later one is flagged. If none is, it shows
-  the first that didn't finish, whether or not it tried every schedule. It never clears a program
-  that can spin while it waits, since that has no end of schedules.
+- A search goes on past a run that didn't finish, in case a later one is flagged. If none is, it's
+  unfinished, whether or not it tried every schedule. It never clears a program that can spin while
+  it waits, since that has no end of schedules.
 - An unfinished sweep shows the first of its runs that didn't finish, even if a later one was cut
   short and stopped it. A run that's cut short stops it even if that run's ending is `crashed`.
 - A family that deadlocks or crashes counts toward a sweep's limit on runs. Allowed no runs, a sweep

@@ -56,7 +56,8 @@ another is part of that one. Taking a lock isn't an access.
 
 ## Search or sweep
 **Search to find a bug.** It tries every schedule, simplest first, so the run that it shows has the
-fewest switches. But even a small program can have too many schedules to clear.
+fewest switches. If it finds no violation, it shows its first run that crashed or deadlocked, or else
+its first that ran out of steps. But even a small program can have too many schedules to clear.
 
 **Sweep to confirm a mend,** or when a search gives up. It makes one run for each family of
 schedules. Two steps interfere if one thread takes both, if they use the same mutex, or if they
@@ -293,6 +294,8 @@ program is only tested, so `:serializable` isn't a proof that it has no violatio
 - `:serializable` means that every run ended as `finished`, with no violation, known or new. Its
   count is of those runs.
 - `:gave_up` means that it tried `max_runs` runs, and all ended as `finished`.
+- If a search made a run that crashed or deadlocked, and none had a new violation, it answers
+  `:unfinished` with a run that crashed or deadlocked. That it's the first is only tested.
 - A sweep tries at most `max_runs`. Its `has_tried_all` is false if a run was cut short or had a
   violation.
 

@@ -2,7 +2,7 @@
 
 import ../checker/conflict { Thread }
 import ./code { Code }
-import ./runner { Run, Runner, Schedule, Switch, has_unlisted_violation }
+import ./runner { Ending, Run, Runner, Schedule, Switch, has_unlisted_violation }
 
 pub data Limits { max_runs: Size = 100_000, max_steps: Size = 10_000 }
 
@@ -93,13 +93,21 @@ pub fn search(code: Frozen<Code>, limits: Limits, known_lines: [Int] = []) -> Ve
 
     if has_new_violation(run, known) { return :flagged(run) }
     if not run.violations.is_empty() and passed_over is none { passed_over = run }
-    if run.ending != :finished and unfinished is none { unfinished = run }
+    if severity(run.ending) > severity(unfinished?.ending else :finished) { unfinished = run }
   }
 
   if unfinished is some(run) { return :unfinished(run) }
   if frontier.has_overflowed { return :gave_up }
   if passed_over is some(run) { return :flagged(run) }
   :serializable(limits.max_runs - frontier.room)
+}
+
+// An unfinished search shows the first of its runs with the worst ending. Running out of steps says
+// the least, since a sound server does that too.
+table severity(ending: Ending) -> Int {
+  :finished               => 0
+  :out_of_steps           => 1
+  :crashed or :deadlocked => 2
 }
 
 pub fn has_new_violation(run: Run, known_lines: Set<Int>) -> Bool {

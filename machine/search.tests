@@ -248,5 +248,5 @@ fn checked_choice(seed: Int) -> Bool {
 
 test "a search of a drawn program shows the first of the worst runs that it made" {
   set_time_limit(120s)
-  expect List.filled_by(2000, seed => checked_choice(seed)).count(it => it) > 50
+  expect List.filled_by(3000, seed => checked_choice(seed)).count(it => it) > 50
 }
