@@ -33,6 +33,7 @@
     being able to take them.
 16. If a search made a run that crashed or deadlocked, and found no new violation, it shows me such
     a run.
+17. A search's memory doesn't grow with runs that it's allowed and never makes.
 
 ## Other rules
 - Every cycle of a run passes through a flagged section, but not every section on a cycle is flagged:
@@ -54,6 +55,8 @@
 - An await names a variable even on a side of `and` or `or` that's skipped, and always reads it.
 - `await` isn't a reserved word. A line that starts with `await =` is an assignment.
 - Switches beyond `max_steps` are left unused, if they're in order and some thread could still step.
+- Among schedules with as many switches, a search goes by the step of the first switch, then its
+  thread, then the second switch, and so on.
 - A search goes on past a run that didn't finish, in case a later one is flagged. If none is, it's
   unfinished, whether or not it tried every schedule. It never clears a program that can spin while
   it waits, since that has no end of schedules.

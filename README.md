@@ -245,6 +245,9 @@ lines take 200 MB with their reports.
 A trace has a row for each step, so give a program that never ends a smaller `max_steps` if you want
 one. A search of such a program takes about a minute to use up the default limits.
 
+A search keeps about 100 bytes or less for each run that it has made. Runs that it's allowed and
+never makes cost nothing, so `max_runs` can be as high as you like.
+
 A sweep runs each family's schedule about twice, and no others. Five threads that each take one lock
 twice have 113,400 families, and take a second and under 2 MB. A thread that never interferes adds
 no families, only its own steps to each run. A sweep keeps about 100 bytes for each step of the run
@@ -296,7 +299,7 @@ program is only tested, so `:serializable` isn't a proof that it has no violatio
 - `:gave_up` means that it tried `max_runs` runs, and all ended as `finished`.
 - If a search made a run that crashed or deadlocked, and none had a new violation, it answers
   `:unfinished` with a run that crashed or deadlocked. That it's the first is only tested.
-- A sweep tries at most `max_runs`. Its `has_tried_all` is false if a run was cut short or had a
+- Each tries at most `max_runs`. A sweep's `has_tried_all` is false if a run was cut short or had a
   violation.
 
 **Only tested:**
@@ -322,6 +325,7 @@ program is only tested, so `:serializable` isn't a proof that it has no violatio
   that an ended section's memory is freed, and that idle threads add little to a step's time.
 - That a sweep's memory doesn't grow with its runs, and that threads which never interfere add
   little to its time. REVIEWS.md has a program for which its memory does grow, which is a bug.
+- That a search's memory doesn't grow with runs that it's allowed and never makes.
 - That passing over runs takes little memory, and a long list of known lines little time.
 - That a program means the same with any line ends. Drawn texts are compared with their LF versions.
 - Errors in a program's text and the wording of reports, which are tested by examples.

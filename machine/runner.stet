@@ -179,7 +179,7 @@ fn Runner.outcome(take self) -> Run {
   }
 }
 
-fn Runner.choose(edit self) -> Thread? fails BadSwitch {
+inline fn Runner.choose(edit self) -> Thread? fails BadSwitch {
   in_turn = @next_in_turn()
   match edit @scheduler {
     :drawing(rng) => draw_thread(@machine, edit rng)
@@ -208,7 +208,8 @@ fn Runner.check_unused_switches(self) fails BadSwitch {
   }
 }
 
-fn Runner.next_in_turn(self) -> Thread? {
+// The thread that takes the next step, unless the schedule says otherwise.
+pub fn Runner.next_in_turn(self) -> Thread? {
   ready = @machine.ready()
   Thread(try (ready.first_from(@turn) else ready.first_from(0)))
 }

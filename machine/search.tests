@@ -1,10 +1,12 @@
+import ../checker/conflict { Thread }
 import ./arithmetic { Cause }
 import ./compiler { compile }
 import ./interpreter { Interpreter }
 import ./machine { Machine }
-import ./model { closing_lines, expect_same_run }
-import ./programs { Drawn, draw }
-import ./runner { Ending }
+import ./model { expect_same_run }
+import ./outcomes { every_outcome, outcomes_in_order }
+import ./programs { draw }
+import ./runner { Switch }
 import ./samples { compile_lines, leaky_counter, sound_counter }
 
 fn verdict(lines: Str, limits: Limits = Limits {}, known_lines: [Int] = []) -> Verdict {
@@ -83,29 +85,6 @@ test "the search agrees with trying each thread at each step" {
   } else {
     expect verdict(lines) == :serializable(count)
   }
-}
-
-// How one run of the interpreter went. A switch is a step that isn't taken in turn, and `lines` are
-// those of its violations.
-data Outcome { switches: List<Switch>, lines: List<Int>, ending: Ending }
-
-fn every_outcome(
-  plain: Interpreter,
-  max_steps: Int,
-  step: Int = 1,
-  switches: [Switch] = [],
-) -> List<Outcome> {
-  ready = plain.ready()
-  if ready.is_empty() or step > max_steps {
-    return [Outcome { switches, lines: closing_lines(plain.accesses), ending: plain.ending() }]
-  }
-
-  ready.flat_map(thread => {
-    var next = copy plain, made = copy switches
-    _ = next.step(thread)
-    if thread != ready[0] { made.push(Switch { step, thread: Thread(thread) }) }
-    every_outcome(next, max_steps, step + 1, made)
-  })
 }
 
 fn switch_count(run: Run) -> Int {
@@ -212,12 +191,6 @@ test "plenty of the drawn programs have a second bug, and their last search ends
   expect hunts.count(it => it is [_, :flagged(_), _, ..]) > 50
   expect hunts.count(it => it is [_, .., :flagged(_)]) > 20
   expect hunts.count(it => it is [_, .., :unfinished(_)]) > 50
-}
-
-// All of the interpreter's runs, with the fewest switches first and then the earliest.
-fn outcomes_in_order(program: Drawn, max_steps: Int) -> List<Outcome> {
-  every_outcome(Interpreter.new(program), max_steps)
-    .sorted_by(it => (it.switches.size, it.switches.map(switch => (switch.step, switch.thread))))
 }
 
 // Searches a drawn program with several limits on runs, and expects the first of the worst runs

@@ -61,7 +61,7 @@ fn check_race(delay: Int, bystanders: Int, max_steps: Size) {
 }
 
 fn main() {
-  for max_steps in [300, 10_000] {
+  for max_steps in [3000, 10_000] {
     for (delay, bystanders) in [(0, 1), (50, 1), (1, 20), (0, 2000)] {
       check_race(delay, bystanders, max_steps)
     }
