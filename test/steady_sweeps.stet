@@ -1,6 +1,7 @@
 // Checks that a sweep's memory doesn't grow with the runs that it has made.
 
 import atomicity { Limits, Program, SweepVerdict }
+import random
 import unix { Process }
 
 data Unexpected { title: Text }
@@ -33,7 +34,28 @@ fn crossing(size: Int, lead: Str, helpers: [Text]) -> Program {
   atomicity.compile(lines.replace(";", "\n"))
 }
 
+// The lead is a relay in a drawn order, so that it has no pattern which would make it cheap to
+// keep.
+fn drawn_crossing(seed: Int, size: Int) -> Program {
+  var rng = random.new(seed)
+  var bodies = List.filled(rng.between(2, 12), Text(""))
+  legs = rng.between(500, 1000)
+  for leg in 0..legs {
+    work = "q = 1;".repeat(rng.below(4))
+    bodies[rng.below(bodies.size)].add("await p == {leg};{work}p = {leg + 1};")
+  }
+
+  crossing(size, "{bodies[0]}await p == {legs}", bodies[1..])
+}
+
 fn main() {
+  // Once a sweep has made a few runs, hundreds more may not raise the peak much.
+  for seed in 0..6 {
+    (title, program) = ("the relay of seed {seed}", drawn_crossing(seed, 800))
+    check(title, program, 3, :gave_up, 10_000_000)
+    check(title, program, 100_000, :serializable(801), usage().1 + 1_000_000)
+  }
+
   rounds = "local i = 0;while i < 1000;i = i + 1"
   long = crossing(2000, "{rounds};p = i;await q == i;end", ["{rounds};await p == i;q = i;end"])
   check("a long table", long, 1000, :gave_up, 10_000_000)
