@@ -324,7 +324,7 @@ program is only tested, so `:serializable` isn't a proof that it has no violatio
 - That the loads in the table above stay small, that a Run's memory doesn't grow with its length,
   that an ended section's memory is freed, and that idle threads add little to a step's time.
 - That a sweep's memory doesn't grow with its runs, and that threads which never interfere add
-  little to its time. REVIEWS.md has a program for which its memory does grow, which is a bug.
+  little to its time.
 - That a search's memory doesn't grow with runs that it's allowed and never makes.
 - That passing over runs takes little memory, and a long list of known lines little time.
 - That a program means the same with any line ends. Drawn texts are compared with their LF versions.

@@ -25,15 +25,21 @@ type Role =
   | delayed                   // A write that reads have overtaken. It comes straight after them.
   | hastened(reader: Thread)  // A write that overtakes a read. Other reads may still come first.
 
-// Only steps that lead up share a move. That keeps a long stretch of them small, however many
-// branches have dropped it.
-data Move { position: Size, thread: Thread, role: Role, steps: Size = 1 }
+data Move { position: Size, thread: Thread, role: Role }
 
 // The positions of two events in a run's timeline.
 data Race { earlier: Size, later: Size }
 
-// A race that was reversed, and the moves that had to be dropped from the plan to do so.
-data Branch { race: Race, dropped: List<Move> }
+// Steps that led up to an overtaking one, and that now start at `new_position` and lead up to
+// another.
+data Stretch { position: Size, new_position: Size, steps: Size = 1 }
+
+// The same steps can be dropped by every branch in turn, so no branch keeps a copy of them.
+type Dropped = move(Move) | stretch(Stretch)
+
+// A race that was reversed, and what had to be dropped from the plan to do so. A branch adds at
+// most one stretch and two moves to the plan, so on average it drops no more than that.
+data Branch { race: Race, dropped: List<Dropped> }
 
 pub type Families {
   code: Frozen<Code>,
@@ -47,29 +53,24 @@ pub type Families {
 pub fn Families.new(code: Frozen<Code>) -> Families { Families { code } }
 
 pub fn Families.schedule(self) -> Schedule {
-  var switches = List<Switch>()
-  for Move { position, thread, steps, .. } in @plan {
-    for at in 1..=steps { switches.push(Switch { step: position + at, thread }) }
-  }
-
-  :switches(switches)
+  :switches(@plan.map(move => Switch { step: move.position + 1, thread: move.thread }))
 }
 
 // Moves on to another family, or returns false if there are no more. `latest` has to be the whole
 // run of the present schedule, up to where no thread can step.
 pub fn Families.advance(edit self, take latest: Timeline) -> Bool {
-  var timeline = latest, after: Race? = none
+  var unused: Timeline? = latest, after: Race? = none
   loop {
+    // Each timeline is freed before the next is made.
+    timeline = unused.take() else @replay()
     if next_race(timeline, @plan, after) is some(race) {
       @reverse(timeline, race)
       return true
     }
 
     branch = @branches.pop() else return false
-    _ = @drop_moves_from(branch.race.earlier)
-    @plan.extend(branch.dropped)
+    @undo(timeline, branch)
     after = branch.race
-    timeline = @replay()
   }
 }
 
@@ -83,10 +84,13 @@ fn Families.replay(self) -> Timeline {
 fn Families.reverse(edit self, timeline: Timeline, race: Race) {
   (first, second) = (timeline.events[race.earlier], timeline.events[race.later])
   dropped = @drop_moves_from(race.earlier)
-  moves = lead_up(timeline, race)
-  position = race.earlier + moves.sum(move => move.steps)
-  @plan.extend(moves)
+  lead = lead_up(timeline, race)
+  for at, step in lead {
+    thread = timeline.events[step].thread
+    @plan.push(Move { position: race.earlier + at, thread, role: :leading_up })
+  }
 
+  position = race.earlier + lead.size
   role: Role = if first.action.is_read() { :hastened(first.thread) } else { :overtaking }
   @plan.push(Move { position, thread: second.thread, role })
 
@@ -96,26 +100,50 @@ fn Families.reverse(edit self, timeline: Timeline, race: Race) {
     @plan.push(Move { position: position + 1, thread: first.thread, role: write_role })
   }
 
-  @branches.push(Branch { race, dropped })
+  @branches.push(Branch.new(race, dropped, lead))
 }
 
 // The steps that bring a race's later event to where it can take the earlier one's place.
-fn lead_up(timeline: Timeline, race: Race) -> List<Move> {
-  var past = Past.new(timeline), moves = List<Move>(), position = race.earlier
+fn lead_up(timeline: Timeline, race: Race) -> List<Size> {
+  var past = Past.new(timeline), steps = List<Size>()
   past.move_to(race.later)
   for step in race.earlier..timeline.steps {
-    if not past.has(step) { continue }
-    thread = timeline.events[step].thread
-    if moves.last()?.thread == thread {
-      moves[moves.size - 1].steps += 1
-    } else {
-      moves.push(Move { position, thread, role: :leading_up })
-    }
-
-    position += 1
+    if past.has(step) { steps.push(step) }
   }
 
-  moves
+  steps
+}
+
+// Every step that overtakes after a race's earlier event is in its `lead`. So are the steps that
+// led up to those, which therefore stay together.
+fn Branch.new(race: Race, moves: [Move], lead: [Size]) -> Branch {
+  var dropped = List<Dropped>()
+  for move in moves {
+    if move.role is not :leading_up {
+      dropped.push(:move(move))
+    } else if edit dropped.last() is some(:stretch(stretch)) {
+      stretch.steps += 1
+    } else {
+      new_position = race.earlier + lead.partition_point(step => step < move.position)
+      dropped.push(:stretch(Stretch { position: move.position, new_position }))
+    }
+  }
+
+  Branch { race, dropped }
+}
+
+// Puts the plan back as it was before a branch. `timeline` is of that branch's own run.
+fn Families.undo(edit self, timeline: Timeline, branch: Branch) {
+  _ = @drop_moves_from(branch.race.earlier)
+  for dropped in branch.dropped {
+    match dropped {
+      :move(move) => @plan.push(move)
+      :stretch(Stretch { position, new_position, steps }) => for at in 0..steps {
+        thread = timeline.events[new_position + at].thread
+        @plan.push(Move { position: position + at, thread, role: :leading_up })
+      }
+    }
+  }
 }
 
 fn Families.drop_moves_from(edit self, position: Size) -> List<Move> {
@@ -130,9 +158,7 @@ fn Families.drop_moves_from(edit self, position: Size) -> List<Move> {
 fn next_race(timeline: Timeline, plan: [Move], after: Race?) -> Race? {
   events = timeline.events
   var roles = List.filled(timeline.steps, Role.in_turn), past = Past.new(timeline)
-  for move in plan {
-    for at in 0..move.steps { roles[move.position + at] = move.role }
-  }
+  for move in plan { roles[move.position] = move.role }
 
   overtakers = plan.filter(move => move.role is :overtaking | :hastened(_)).map(it => it.position)
 
