@@ -1,10 +1,10 @@
 // Checks that a crowd of threads which add no families only adds its own steps to a sweep's time.
 
-import atomicity { Program }
+import atomicity { Limits, Program }
 import unix { Process }
 
 data Unexpected { title: Text }
-data TooSlow { titles: List<Text> }
+data TooSlow { title: Text }
 
 // This is the processor's time, which other work on the machine hardly changes.
 fn used_micros() -> Int {
@@ -12,12 +12,17 @@ fn used_micros() -> Int {
   user + system
 }
 
+// Each copy has its own number in place of every `@`.
+fn copies(lines: Str) -> Text {
+  List.filled_by(1000, n => lines.replace("@", "{n}")).join(";")
+}
+
 // Four threads that share a counter make 2,520 families. A boss and its workers add none.
 fn crowd(boss: Str, worker: Str) -> Program {
   bump = "lock m;c = c + 1;unlock m"
   lines = "shared c = 0;shared g = 0;shared ready = 0;shared size = 1;mutex m;"
     + "thread a, b, d, e;{bump};{bump};end;thread boss;{boss};end;"
-    + "thread {List.filled_by(1000, n => "w{n}").join(", ")};{worker};end"
+    + copies("thread w@;{worker};end")
   atomicity.compile(lines.replace(";", "\n"))
 }
 
@@ -31,9 +36,40 @@ fn check_whole(title: Str, program: Program) {
 
   ms = (used_micros() - start) / 1000
   Console.print("{title}: {ms} ms")
-  if ms >= 10_000 { fail TooSlow { titles: [title] } }
+  if ms >= 10_000 { fail TooSlow { title } }
+}
+
+// A sweep runs each schedule about twice, and records it. Finding the next may not cost much more.
+fn check_against_runs(title: Str, program: Program) {
+  (max_runs, start) = (200, used_micros())
+  for _ in 0..max_runs {
+    if program.run(:switches([])).steps > 10_000 { panic("the sweep would stop at its first run") }
+  }
+
+  middle = used_micros()
+  if program.sweep(Limits { max_runs }) is :flagged(_) | :serializable(_) | :unfinished(_, true) {
+    fail Unexpected { title }
+  }
+
+  ratio = (used_micros() - middle) / (middle - start)
+  Console.print("{title}: {ratio} times as long as the runs alone")
+  if ratio >= 15 { fail TooSlow { title } }
+}
+
+// The ways in which workers can wait while the boss counts g up to 3,000.
+table Waiting        | worker: Str {
+  for_a_flag         | "await ready"
+  for_the_last_value | "await g >= 3000"
+  forever            | "await g < 0"
+  after_another_step | "local n = size;await g == 3000"
+  in_mixed_groups    | "local k = @ % 5;await g + k == 3000 + k"
+  some_forever       | "local k = @ % 2;await g == 3000 + k"
 }
 
 fn main() {
+  for way in Waiting.all {
+    check_against_runs("waiting {way}", crowd("{rounds(3000, "g = i")};ready = 1", way.worker))
+  }
+
   check_whole("a busy variable", crowd("{rounds(4000, "g = i")};ready = i", "await g == 4000"))
 }
