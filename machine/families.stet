@@ -14,6 +14,7 @@
 
 import ../checker/conflict { Thread }
 import ./code { Code }
+import ./condition { Condition }
 import ./runner { Runner, Schedule, Switch }
 import ./timeline { Event, Past, Timeline }
 
@@ -169,6 +170,7 @@ fn next_race(timeline: Timeline, plan: [Move], after: Race?) -> Race? {
     laters.remove_range(0, laters.find(race.later) else panic("it was found among these"))
   }
 
+  var refusals = Refusals {}
   for own_events in laters.chunks_by(later => events[later].thread) {
     var outside = overtakers[..]  // Up to the last one that isn't in the past.
     for later in own_events {
@@ -180,6 +182,12 @@ fn next_race(timeline: Timeline, plan: [Move], after: Race?) -> Race? {
       action = events[later].action
       from = if after is some(race) and race.later == later { race.earlier } else { later }
       var rival = events[from].rival_of(action)
+      if action is :await(condition) and rival is some(latest) {
+        rival = refusals.skip(events, condition, latest, write => {
+          write >= (outside.last() else 0) and not past.has(write)
+        })
+      }
+
       while rival is some(earlier) and earlier >= (outside.last() else 0) {
         if past.has(earlier) {
           // This change has all the earlier uses in its own past.
@@ -194,6 +202,33 @@ fn next_race(timeline: Timeline, plan: [Move], after: Race?) -> Race? {
   }
 
   none
+}
+
+// An await can't overtake a write that found its condition false. Many threads may look back over
+// the same writes with the same condition, so each goes on from where the last one stopped.
+type Refusals { stops: Map<Size, Map<Condition, Size?>> = Map() }
+
+// Returns the first write, from `latest` backward, that the await could overtake or can't reach.
+fn Refusals.skip(
+  edit self,
+  events: [Event],
+  condition: Condition,
+  latest: Size,
+  is_in_reach: fn(Size) -> Bool,
+) -> Size? {
+  var stop: Size? = latest, skipped = 0
+  if @stops.get(latest) is some(stops) and stops.has(condition) { stop = stops[condition] }
+  while stop is some(write) and is_in_reach(write) {
+    place = events[write].place
+    if condition.lets_pass(place.value) { break }
+    stop = place.last_change
+    skipped += 1
+  }
+
+  // Most awaits only skip the write that they waited for, which is quicker to do again than to
+  // note.
+  if skipped > 1 { @stops.get_or_insert(latest, Map())[condition] = stop }
+  stop
 }
 
 // Whether the later event could be taken in the earlier one's place, and would give a family that

@@ -86,6 +86,14 @@ test count {
   "x = 1|await y;v = x|v = x;y = 1" => 3
 }
 
+test "threads that look back over the same writes each find their own races" {
+  (one, other) = (each(0..=3), each(1..=4))
+  lead = each("", "await y;", "v = x;")
+  _ = count(
+    "x = 1;x = 2;x = 2;y = 1;x = 1;x = 2;x = 2;x = 3|{lead}await x == {one}|await x == {other}"
+  )
+}
+
 // These are short and collide often. Each capital stands for a name or a number that's drawn.
 const pieces: List<Text> = [
   "A = N",
