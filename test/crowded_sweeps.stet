@@ -72,4 +72,5 @@ fn main() {
   }
 
   check_whole("a busy variable", crowd("{rounds(4000, "g = i")};ready = i", "await g == 4000"))
+  check_whole("a long setup", crowd("{rounds(7000)};ready = 1", "await ready;local n = size"))
 }
