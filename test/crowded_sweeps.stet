@@ -12,15 +12,15 @@ fn used_micros() -> Int {
   user + system
 }
 
-// Each copy has its own number in place of every `@`.
+// Each copy has its own number in place of every `@`, and the next in place of every `^`.
 fn copies(lines: Str) -> Text {
-  List.filled_by(1000, n => lines.replace("@", "{n}")).join(";")
+  List.filled_by(1000, n => lines.replace("@", "{n}").replace("^", "{n + 1}")).join(";")
 }
 
 // Four threads that share a counter make 2,520 families. A boss and its workers add none.
-fn crowd(boss: Str, worker: Str) -> Program {
+fn crowd(boss: Str, worker: Str, declarations: Str = "") -> Program {
   bump = "lock m;c = c + 1;unlock m"
-  lines = "shared c = 0;shared g = 0;shared ready = 0;shared size = 1;mutex m;"
+  lines = "shared c = 0;shared g = 0;shared ready = 0;shared size = 1;mutex m;{declarations};"
     + "thread a, b, d, e;{bump};{bump};end;thread boss;{boss};end;"
     + copies("thread w@;{worker};end")
   atomicity.compile(lines.replace(";", "\n"))
@@ -66,7 +66,28 @@ table Waiting        | worker: Str {
   some_forever       | "local k = @ % 2;await g == 3000 + k"
 }
 
+// The ways in which thousands of steps can come before each worker's next one.
+fn check_long_pasts() {
+  flags = "shared f0 = 0;{copies("shared f^ = 0")}"
+  setup = "size = 2;{copies("f@ = 0")};{rounds(4000)};ready = 1;f0 = 1"
+  reader = "await ready;local n = size"
+  check_against_runs("reading a setting", crowd(setup, reader, flags))
+  check_against_runs("reading a job each", crowd(setup, "await f0;local n = f@", flags))
+  check_against_runs("waking one another", crowd(setup, "await f@;f^ = size", flags))
+
+  counting = rounds(3000, "g = i")
+  check_against_runs("reading a busy variable", crowd(counting, "await g == 3000;local n = g"))
+
+  helped = "size = 2;{rounds(1200, "g = i;await h == i")};ready = 1"
+  helper = "shared h = 0;thread helper;{rounds(1200, "await g == i;h = i")};end"
+  check_against_runs("after two threads' setup", crowd(helped, reader, helper))
+
+  barriers = "{copies("await f@ == 1")};g = 1;{copies("await f@ == 2")};ready = 1"
+  check_against_runs("after barriers", crowd(barriers, "f@ = 1;await g;f@ = 2;{reader}", flags))
+}
+
 fn main() {
+  check_long_pasts()
   for way in Waiting.all {
     check_against_runs("waiting {way}", crowd("{rounds(3000, "g = i")};ready = 1", way.worker))
   }
