@@ -250,8 +250,10 @@ never makes cost nothing, so `max_runs` can be as high as you like.
 
 A sweep runs each family's schedule about twice, and no others. Five threads that each take one lock
 twice have 113,400 families, and take a second and under 2 MB. A thread that never interferes adds
-no families, only its own steps to each run. A sweep keeps about 100 bytes for each step of the run
-that it's on, and the way back to its first run, but nothing of the families that it has finished.
+no families, only its own steps to each run. So do a thousand threads that await one condition
+and then go on. A sweep keeps about 100 bytes for each step of the run that it's on, and more for one
+that depends on another thread. It also keeps the way back to its first run, which is at most a few
+hundred bytes for each step, but nothing of the families that it has finished.
 Of the runs that a search or a sweep passes over, it keeps only the first, and the first that
 didn't finish.
 

@@ -16,7 +16,7 @@ import ../checker/conflict { Thread }
 import ./code { Code }
 import ./condition { Condition }
 import ./runner { Runner, Schedule, Switch }
-import ./timeline { Event, Past, Timeline }
+import ./timeline { Event, Pasts, Timeline }
 
 // Why a step is where it is.
 type Role =
@@ -64,8 +64,9 @@ pub fn Families.advance(edit self, take latest: Timeline) -> Bool {
   loop {
     // Each timeline is freed before the next is made.
     timeline = unused.take() else @replay()
-    if next_race(timeline, @plan, after) is some(race) {
-      @reverse(timeline, race)
+    pasts = Pasts.of(timeline)
+    if next_race(timeline, pasts, @plan, after) is some(race) {
+      @reverse(timeline, pasts, race)
       return true
     }
 
@@ -82,10 +83,10 @@ fn Families.replay(self) -> Timeline {
   Timeline.of(edit runner) catch _ { panic("this schedule worked before") }
 }
 
-fn Families.reverse(edit self, timeline: Timeline, race: Race) {
+fn Families.reverse(edit self, timeline: Timeline, pasts: Pasts, race: Race) {
   (first, second) = (timeline.events[race.earlier], timeline.events[race.later])
   dropped = @drop_moves_from(race.earlier)
-  lead = lead_up(timeline, race)
+  lead = lead_up(timeline, pasts, race)
   for at, step in lead {
     thread = timeline.events[step].thread
     @plan.push(Move { position: race.earlier + at, thread, role: :leading_up })
@@ -105,11 +106,10 @@ fn Families.reverse(edit self, timeline: Timeline, race: Race) {
 }
 
 // The steps that bring a race's later event to where it can take the earlier one's place.
-fn lead_up(timeline: Timeline, race: Race) -> List<Size> {
-  var past = Past.new(timeline), steps = List<Size>()
-  past.move_to(race.later)
+fn lead_up(timeline: Timeline, pasts: Pasts, race: Race) -> List<Size> {
+  var steps = List<Size>()
   for step in race.earlier..timeline.steps {
-    if past.has(step) { steps.push(step) }
+    if pasts.precedes(step, race.later) { steps.push(step) }
   }
 
   steps
@@ -153,18 +153,16 @@ fn Families.drop_moves_from(edit self, position: Size) -> List<Move> {
 
 // Finds the next race that this run is the one to reverse. Races are in order of the later event's
 // thread, then of that event, and then from the latest earlier one backward.
-//
-// Of all the runs that show a race, it belongs to the one that overtakes no more than it has to. So
-// every step that overtakes after the earlier event has to be in the later one's past.
-fn next_race(timeline: Timeline, plan: [Move], after: Race?) -> Race? {
+fn next_race(timeline: Timeline, pasts: Pasts, plan: [Move], after: Race?) -> Race? {
   events = timeline.events
-  var roles = List.filled(timeline.steps, Role.in_turn), past = Past.new(timeline)
+  var roles = List.filled(timeline.steps, Role.in_turn)
   for move in plan { roles[move.position] = move.role }
 
   overtakers = plan.filter(move => move.role is :overtaking | :hastened(_)).map(it => it.position)
 
   start = (overtakers.last() else -1) + 1
   var laters = List<Size>.filled_by(events.size - start, at => start + at)
+  laters.retain(later => events[later].rival_of(events[later].action) is not none)
   laters.sort_by_int(later => Int(events[later].thread))
   if after is some(race) {
     laters.remove_range(0, laters.find(race.later) else panic("it was found among these"))
@@ -172,28 +170,27 @@ fn next_race(timeline: Timeline, plan: [Move], after: Race?) -> Race? {
 
   var refusals = Refusals {}
   for own_events in laters.chunks_by(later => events[later].thread) {
-    var outside = overtakers[..]  // Up to the last one that isn't in the past.
+    var unchecked: Size = overtakers.size
     for later in own_events {
-      past.move_to(later)
-      while outside.last() is some(step) and past.has(step) {
-        outside = outside[..outside.size - 1]
-      }
-
       action = events[later].action
       from = if after is some(race) and race.later == later { race.earlier } else { later }
       var rival = events[from].rival_of(action)
       if action is :await(condition) and rival is some(latest) {
-        rival = refusals.skip(events, condition, latest, write => {
-          write >= (outside.last() else 0) and not past.has(write)
+        rival = refusals.skip(events, condition, latest, earlier => {
+          not pasts.precedes(earlier, later)
+            and belongs(Race { earlier, later }, pasts, overtakers, edit unchecked)
         })
       }
 
-      while rival is some(earlier) and earlier >= (outside.last() else 0) {
-        if past.has(earlier) {
+      while rival is some(earlier) {
+        race = Race { earlier, later }
+        if pasts.precedes(earlier, later) {
           // This change has all the earlier uses in its own past.
           if not events[earlier].action.is_read() { break }
-        } else if may_overtake(events, roles, past, Race { earlier, later }) {
-          return Race { earlier, later }
+        } else if not belongs(race, pasts, overtakers, edit unchecked) {
+          break
+        } else if may_overtake(events, roles, pasts, race) {
+          return race
         }
 
         rival = events[earlier].rival_of(action)
@@ -202,6 +199,18 @@ fn next_race(timeline: Timeline, plan: [Move], after: Race?) -> Race? {
   }
 
   none
+}
+
+// Of all the runs that show a race, it belongs to the one that overtakes no more than it has to. So
+// every step that overtakes after the earlier event has to be in the later one's past. All but the
+// first `unchecked` are already known to be, from that thread's earlier races.
+fn belongs(race: Race, pasts: Pasts, overtakers: [Size], edit unchecked: Size) -> Bool {
+  while overtakers[..unchecked].last() is some(step) and step > race.earlier {
+    if not pasts.precedes(step, race.later) { return false }
+    unchecked -= 1
+  }
+
+  true
 }
 
 // An await can't overtake a write that found its condition false. Many threads may look back over
@@ -225,15 +234,14 @@ fn Refusals.skip(
     skipped += 1
   }
 
-  // Most awaits only skip the write that they waited for, which is quicker to do again than to
-  // note.
+  // Most awaits only skip the write that they waited for, which isn't worth noting.
   if skipped > 1 { @stops.get_or_insert(latest, Map())[condition] = stop }
   stop
 }
 
 // Whether the later event could be taken in the earlier one's place, and would give a family that
 // no other race gives.
-fn may_overtake(events: [Event], roles: [Role], past: Past, race: Race) -> Bool {
+fn may_overtake(events: [Event], roles: [Role], pasts: Pasts, race: Race) -> Bool {
   (first, second) = (events[race.earlier], events[race.later])
   is_open = match roles[race.earlier] {
     :in_turn | :delayed => true
@@ -243,9 +251,9 @@ fn may_overtake(events: [Event], roles: [Role], past: Past, race: Race) -> Bool 
 
   is_open and match second.action {
     :write(_) => true
-    :read(_) => keeps_readers_in_order(events, roles, past, race)
+    :read(_) => keeps_readers_in_order(events, roles, pasts, race)
     :await(condition) =>
-      condition.lets_pass(first.place.value) and keeps_readers_in_order(events, roles, past, race)
+      condition.lets_pass(first.place.value) and keeps_readers_in_order(events, roles, pasts, race)
     :lock(_) => first.action is :lock(_)
     :unlock(_) | :go_around => false
   }
@@ -253,10 +261,10 @@ fn may_overtake(events: [Event], roles: [Role], past: Past, race: Race) -> Bool 
 
 // Reads that overtake one write would give the same family in any order. So they go in order of
 // thread, except where one depends on another.
-fn keeps_readers_in_order(events: [Event], roles: [Role], past: Past, race: Race) -> Bool {
+fn keeps_readers_in_order(events: [Event], roles: [Role], pasts: Pasts, race: Race) -> Bool {
   var before = events[race.earlier].place.last_use
   while before is some(step) and events[step].action.is_read() and roles[step] is :overtaking {
-    if past.has(step) { return true }
+    if pasts.precedes(step, race.later) { return true }
     if events[step].thread > events[race.later].thread { return false }
     before = events[step].place.last_use
   }

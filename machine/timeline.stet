@@ -4,6 +4,7 @@
 // same variable and one is a write.
 
 import ../checker/conflict { Thread }
+import ./clocks { ClockId, Clocks, zero }
 import ./condition { Condition }
 import ./machine { Machine }
 import ./runner { BadSwitch, Runner }
@@ -34,7 +35,7 @@ pub fn Event.rival_of(self, action: Action) -> Size? {
 }
 
 // The first `steps` events were taken. The rest are those that threads were left waiting to take.
-pub data Timeline { events: List<Event>, steps: Size }
+pub data Timeline { events: List<Event>, steps: Size, threads: Size }
 
 // Takes every step of a run that hasn't started.
 pub fn Timeline.of(edit runner: Runner) -> Timeline fails BadSwitch {
@@ -45,6 +46,7 @@ pub fn Timeline.of(edit runner: Runner) -> Timeline fails BadSwitch {
     latest: List<Size?>.filled(threads, none),
   }
 
+  recorder.events.reserve(threads)
   var upcoming = List.filled_by(threads, thread => next_action(runner.machine, Thread(thread)))
   while runner.step() is some(step) {
     action = replace(edit upcoming[step.thread], next_action(runner.machine, step.thread))
@@ -57,7 +59,7 @@ pub fn Timeline.of(edit runner: Runner) -> Timeline fails BadSwitch {
 
   for thread, waiting in take upcoming { recorder.add(Thread(thread), waiting else continue, none) }
 
-  Timeline { events: take recorder.events, steps: runner.steps }
+  Timeline { events: take recorder.events, steps: runner.steps, threads }
 }
 
 // Returns none if the thread has stopped.
@@ -108,44 +110,56 @@ fn Place.visit(edit self, position: Size, action: Action, value: Int?) -> Place 
   before
 }
 
-// The steps that have to be taken before a thread can come to one of its events. They're the
+// An event's past is the steps that have to be taken before its thread can come to it. They're the
 // thread's own earlier steps, the earlier ones that those interfere with, and so on.
-pub type Past {
+//
+// They're worked out for all events in one pass, since many threads can have the same long past.
+pub type Pasts {
   events: [Event],
-  // The last thread in whose past each step was found. So nothing is cleared between threads, and
-  // one that interferes with nobody costs only its own steps.
-  marks: List<Thread?>,
-  thread: Thread? = none,
-  unvisited: List<Size> = [],
+  clocks: Clocks,
+  // A step depends on another thread's steps at positions below that thread's time in its clock.
+  step_clocks: List<ClockId> = [],
 }
 
-pub fn Past.new(timeline: Timeline) -> Past {
-  Past { events: timeline.events[..], marks: List<Thread?>.filled(timeline.steps, none) }
+// `changed_at` is the step at which the thread got this clock.
+data ThreadClock { clock: ClockId = zero, changed_at: Size = 0 }
+
+pub fn Pasts.of(timeline: Timeline) -> Pasts {
+  var pasts = Pasts { events: timeline.events[..], clocks: Clocks.new(timeline.threads) }
+  var latest = List.filled(timeline.threads, ThreadClock {})
+
+  // A thread's first event has no past, so those at the end need no clocks.
+  needed = timeline.events.find_last_where(event => event.previous is not none) else 0
+  pasts.step_clocks.reserve(needed)
+  for event in timeline.events[..needed] { pasts.add(event, edit latest[event.thread]) }
+  pasts
 }
 
-// Becomes the past of this event. Events have to be given in order of thread, and then of time.
-pub fn Past.move_to(edit self, position: Size) {
-  @thread = @events[position].thread
-  @mark(@events[position].previous)
-  while @unvisited.pop() is some(step) {
-    event = @events[step]
-    @mark(event.previous)
+fn Pasts.add(edit self, event: Event, edit own: ThreadClock) {
+  var rival = event.rival_of(event.action)
+  while rival is some(earlier) {
+    other = @events[earlier]
+    if other.thread != event.thread and @clocks.time(own.clock, other.thread) <= earlier {
+      // Where threads take turns at a mutex, the rival's clock already has all of this thread's.
+      theirs = @step_clocks[earlier]
+      is_covered = own.changed_at < @clocks.time(theirs, event.thread)
+      joined = if is_covered { theirs } else { @clocks.join(own.clock, theirs) }
+      own.clock = @clocks.with_time(joined, other.thread, earlier + 1)
+      own.changed_at = @step_clocks.size
+    }
 
     // Whatever came before the last change is in that change's own past.
-    var rival = event.rival_of(event.action)
-    while rival is some(earlier) {
-      @mark(earlier)
-      if not @events[earlier].action.is_read() { break }
-      rival = @events[earlier].place.last_use
-    }
+    if not other.action.is_read() { break }
+    rival = other.place.last_use
   }
+
+  @step_clocks.push(own.clock)
 }
 
-pub fn Past.has(self, step: Size) -> Bool { @marks[step] == @thread }
-
-fn Past.mark(edit self, step: Size?) {
-  if step is some(position) and not @has(position) {
-    @marks[position] = @thread
-    @unvisited.push(position)
-  }
+// Whether a step is in the past of the event at position `later`.
+pub fn Pasts.precedes(self, step: Size, later: Size) -> Bool {
+  previous = @events[later].previous else return false
+  thread = @events[step].thread
+  if thread == @events[later].thread { return step <= previous }
+  step < @clocks.time(@step_clocks[previous], thread)
 }
