@@ -48,8 +48,12 @@ fn Clocks.with_time_at(
   thread: Thread,
   time: Size,
 ) -> ClockId {
+  claim terminates
+
   var node = copy @nodes[clock]
   edit slot = node[slot_of(thread, level)]
+
+  // allow(deep-input): the most threads make a tree of four levels.
   slot = if level == 0 { time } else { @with_time_at(level - 1, slot, thread, time) }
   @add(node)
 }
@@ -58,6 +62,8 @@ fn Clocks.with_time_at(
 pub fn Clocks.join(edit self, a: ClockId, b: ClockId) -> ClockId { @join_at(@height, a, b) }
 
 fn Clocks.join_at(edit self, level: Size, a: ClockId, b: ClockId) -> ClockId {
+  claim terminates
+
   if a == b or b == zero { return a }
   if a == zero { return b }
 
@@ -68,6 +74,7 @@ fn Clocks.join_at(edit self, level: Size, a: ClockId, b: ClockId) -> ClockId {
   node: [Size; width] = if level == 0 {
     arrays.filled_by(at => max(left[at], right[at]))
   } else {
+    // allow(deep-input): the most threads make a tree of four levels.
     arrays.filled_by(at => @join_at(level - 1, left[at], right[at]))
   }
 
