@@ -1,11 +1,7 @@
 # Notes
 
 ## Open questions about the spec
-- What should a search or a sweep answer when it has tried everything, and found only violations on
-  known lines? Going on "just as after a run with none" would end in `serializable`, which rules 7
-  and 11 forbid, and a new kind of answer would break today's callers' matches. So it answers
-  `flagged`, with the first run that it passed over. By rule 11 too, an unfinished sweep that passed
-  over a violation doesn't say that it tried every family, even if it did.
+None.
 
 ## Rules that must always hold
 1. No false alarms: my run is flagged only if its sections can't be put in a serial order that
@@ -34,6 +30,9 @@
 16. If a search made a run that crashed or deadlocked, and found no new violation, it shows me such
     a run.
 17. A search's memory doesn't grow with runs that it's allowed and never makes.
+18. A search or a sweep that tried everything, and found only known violations, is flagged with the
+    first run that it passed over.
+19. An unfinished sweep that passed over a violation doesn't say that it tried every family.
 
 ## Other rules
 - Every cycle of a run passes through a flagged section, but not every section on a cycle is flagged:

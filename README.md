@@ -235,8 +235,14 @@ the time to make them up.
 
 Many threads cost more. A checker reserves a bit for each pair of them, and n open sections that all
 lead to one another hold about n²/2 edges: 4,000 threads racing on one variable take about 550 MB.
-Threads that are waiting or finished cost little, though with 65,536 a step can take 5 µs. A
-write works out each different condition that's being awaited of its variable.
+Threads that are waiting or finished cost little, though with 65,536 a step can take 5 µs.
+
+There are two limits, beyond which even one run may take minutes:
+- **Thousands of sections open at once.** Time can grow with the cube of their number. One run of
+  12,000 steps, with 2,000 open sections and 2,000 writers, takes nearly three minutes.
+- **Thousands of different conditions awaited of one variable.** Each write works out all of them,
+  and a local's value is part of its condition. One run of a ticket lock with 32,000 threads takes
+  nearly two minutes.
 
 A Run doesn't grow with its length either, only with the lines that have violations. Eight threads
 that race on one line for the default 100 million steps take under 2 MB, and four that race on 5,000

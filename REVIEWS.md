@@ -1,5 +1,8 @@
 # Reviews
 
+Nothing below is still open. Bugs 1, 2 and 4 and questions 4 and 5 are fixed. The owner settled the
+rest with no change to the program, and README.md gives bug 3 and question 6 as limits.
+
 ## 2027-01-07, at b5c1835
 I found no wrong verdict and no panic. There are two bugs in what a sweep costs, and both need a
 large program.
