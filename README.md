@@ -256,12 +256,16 @@ never makes cost nothing, so `max_runs` can be as high as you like.
 
 A sweep runs each family's schedule about twice, and no others. Five threads that each take one lock
 twice have 113,400 families, and take a second and under 2 MB. A thread that never interferes adds
-no families, only its own steps to each run. So do a thousand threads that await one condition
-and then go on. A sweep keeps about 100 bytes for each step of the run that it's on, and more for one
-that depends on another thread. It also keeps the way back to its first run, which is at most a few
-hundred bytes for each step, but nothing of the families that it has finished.
-Of the runs that a search or a sweep passes over, it keeps only the first, and the first that
-didn't finish.
+no families, only its own steps to each run. So does one that just awaits a flag and goes on: with a
+thousand of those, 2,520 families of 9,000 steps take three seconds.
+
+A sweep keeps about 100 bytes for each step of the run that it's on, and more for one that depends
+on another thread. That can reach a few KB where hundreds of threads wait for one another with no
+pattern. It also keeps the way back to its first run, which is at most a few hundred bytes for each
+step, but nothing of the families that it has finished.
+
+Of the runs that a search or a sweep passes over, it keeps only the first, and one that didn't
+finish.
 
 ## What's proved and what's tested
 **Proved of a Checker,** for any calls in any order. The proofs keep the whole run
@@ -305,8 +309,8 @@ program is only tested, so `:serializable` isn't a proof that it has no violatio
 - `:serializable` means that every run ended as `finished`, with no violation, known or new. Its
   count is of those runs.
 - `:gave_up` means that it tried `max_runs` runs, and all ended as `finished`.
-- If a search made a run that crashed or deadlocked, and none had a new violation, it answers
-  `:unfinished` with a run that crashed or deadlocked. That it's the first is only tested.
+- If a search made a run that crashed or deadlocked, it answers `:unfinished` with such a run, or
+  `:flagged` with a new violation. That an unfinished run is the first of its kind is only tested.
 - Each tries at most `max_runs`. A sweep's `has_tried_all` is false if a run was cut short or had a
   violation.
 
@@ -321,7 +325,7 @@ program is only tested, so `:serializable` isn't a proof that it has no violatio
 - That a search tries every schedule, once, and never clears a program that has more than
   `max_runs` of them. Also that no run with fewer switches than the one shown has a new violation.
   Its verdicts on drawn programs are compared with all of the interpreter's runs of up to eight
-  steps, or seven with known lines.
+  steps, or seven with known lines. So is the order of its schedules, up to six steps.
 - That a sweep tries every family, once, so that skipping schedules hides nothing. Its families for
   drawn programs of up to five threads are compared with those found by trying each thread at each
   step, and its verdicts with all of the interpreter's runs of up to eight steps.
@@ -332,7 +336,7 @@ program is only tested, so `:serializable` isn't a proof that it has no violatio
 - That the loads in the table above stay small, that a Run's memory doesn't grow with its length,
   that an ended section's memory is freed, and that idle threads add little to a step's time.
 - That a sweep's memory doesn't grow with its runs, and that threads which never interfere add
-  little to its time.
+  little to its time. Nor do those that await a busy variable, or go on after a long wait.
 - That a search's memory doesn't grow with runs that it's allowed and never makes.
 - That passing over runs takes little memory, and a long list of known lines little time.
 - That a program means the same with any line ends. Drawn texts are compared with their LF versions.
