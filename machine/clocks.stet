@@ -3,8 +3,6 @@
 // A run can need thousands of clocks for thousands of threads, and most differ from another in only
 // a few times. So a clock is a tree that never changes, and shares its other nodes.
 
-import arrays
-
 import ../checker/conflict { Thread }
 
 const level_bits = 4
@@ -71,11 +69,14 @@ fn Clocks.join_at(edit self, level: Size, a: ClockId, b: ClockId) -> ClockId {
   if is_noted and @joins.get((a, b)) is some(joined) { return joined }
 
   (left, right) = (@nodes[a], @nodes[b])
-  node: [Size; width] = if level == 0 {
-    arrays.filled_by(at => max(left[at], right[at]))
-  } else {
-    // allow(deep-input): the most threads make a tree of four levels.
-    arrays.filled_by(at => @join_at(level - 1, left[at], right[at]))
+  var node: [Size; width] = [0; width]
+  for at in 0..width {
+    node[at] = if level == 0 {
+      max(left[at], right[at])
+    } else {
+      // allow(deep-input): the most threads make a tree of four levels.
+      @join_at(level - 1, left[at], right[at])
+    }
   }
 
   joined = if node == right { b } else if node == left { a } else { @add(node) }
