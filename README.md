@@ -151,6 +151,8 @@ A known line can also hide a bug later in the same section, if that bug's cycles
 known line first. So look again after you mend one.
 
 ## The machine
+A step is a read, a write, an await, a lock, an unlock or a pass around a loop.
+
 | Call | What it does |
 |-|-|
 | `compile(source)` | Returns a Program, or fails with a line and a message. A text with no thread and no other error fails on line 1. |
