@@ -701,3 +701,91 @@ test "a new violation comes ahead of an earlier crash, and a known one doesn't" 
   expect crashed.schedule == :switches([Switch { step: 4, thread: 0 }])
   expect (crashed.ending, crashed.steps) == (:crashed, 7)
 }
+
+fn compile_lines(lines: Str) -> Program { compile(lines.replace(";", "\n")) }
+
+// The run that a search and a sweep both show, when the sweep has tried every family.
+fn run_shown_by_both(lines: Str, limits: Limits = Limits {}) -> Run {
+  program = compile_lines(lines)
+  :unfinished(run) = program.search(limits) else panic("a run doesn't finish")
+  expect program.sweep(limits) == :unfinished(run, true)
+  run
+}
+
+test "of a deadlock and a crash, a search and a sweep show whichever comes first" {
+  (a, b) = ("thread a;x = 1;end", "thread b;local v = x;local w = 1 / v;await x == 2;end")
+
+  deadlocked = run_shown_by_both("shared x = 0;{a};{b}")
+  expect (deadlocked.ending, deadlocked.steps) == (:deadlocked, 2)
+  expect deadlocked.schedule == :switches([])
+  expect deadlocked.wait_reports() == ["b, on line 8, awaits x"]
+
+  crashed = run_shown_by_both("shared x = 0;{b};{a}")
+  expect (crashed.ending, crashed.steps) == (:crashed, 2)
+  expect crashed.schedule == :switches([]) and crashed.waits.is_empty()
+  expect crashed.crashes == [Crash { thread: 0, line: 4, cause: :division_by_zero }]
+}
+
+test "a crash before the first step is shown by one run of no steps, but not by no runs" {
+  lines = "thread a;local v = 1 / 0;end"
+  run = run_shown_by_both(lines, Limits { max_runs: 1, max_steps: 0 })
+  expect (run.ending, run.steps) == (:crashed, 0) and run.trace() == ""
+  expect run.crashes == [Crash { thread: 0, line: 2, cause: :division_by_zero }]
+
+  expect compile_lines(lines).search(Limits { max_runs: 0 }) == :gave_up
+  expect compile_lines(lines).sweep(Limits { max_runs: 0 }) == :gave_up
+}
+
+test "an await reads its variable even if its condition doesn't need it" {
+  program =
+    compile_lines("shared x = 0;thread a;atomic s;await 1 or x;x = 2;end;end;thread b;x = 1;end")
+  :flagged(run) = program.search() else panic("x can change after the await")
+  expect program.sweep() == :flagged(run)
+  expect run.schedule == :switches([Switch { step: 2, thread: 1 }])
+  expect run.line_counts == [LineCount { line: 5, count: 1 }]
+  expect run.reports().join("").starts_with("""
+    a's s did not act as one step:
+      #1  a  s            reads x   = 0 on line 4
+      #2  b  lone access  writes x  = 1 on line 9
+      #3  a  s            writes x  = 2 on line 5
+    No serial order
+    """)
+}
+
+test "a switch that's refused says which step and thread it was for" {
+  program = compile_lines("shared x = 0;thread a, b, c;x = 1;end")
+  _ = program.run(:switches([Switch { step: 2, thread: 0 }])) catch refusal {
+    expect "{refusal}" == "the schedule can't give step 2 to thread 0"
+    return
+  }
+
+  panic("a has finished by then")
+}
+
+// What a run leaves in x, or why the program is refused.
+fn seven_in_parentheses(pairs: Size) -> Text {
+  lines = "shared x = 0;thread a;x = {"(".repeat(pairs)}7{")".repeat(pairs)};end"
+  program = compile_lines(lines) catch error { return "{error}" }
+  "{program.run(:switches([])).values["x"]}"
+}
+
+test seven_in_parentheses {
+  199 => "7"
+  200 => "line 3: this expression is nested too deeply"
+}
+
+test "a Checker that's copied in the middle of a section goes its own way" {
+  (last, highest) = (Thread(999), u64.max_value())
+  var original = Checker<Int>.new(1000)
+  original.begin(last)
+  expect original.read(last, highest, 0) is none and original.write(0, highest, 0) is none
+
+  var copied = copy original
+  original.end(last)
+  expect original.write(last, highest, 0) is none
+
+  violation = copied.write(last, highest, 0) else panic("its section is still open")
+  report = explain(violation, access => Label.of(access))
+  expect report.starts_with("thread 999's section 1 did not act as one step:")
+  expect report.contains("0xffffffffffffffff")
+}
