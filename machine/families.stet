@@ -12,50 +12,18 @@
 // (2024). Here a step races from the moment that its thread comes to it, even if it's never taken,
 // which is what finds the other orders of locks and awaits.
 
-import ../checker/conflict { Thread }
 import ./code { Code }
 import ./condition { Condition }
-import ./runner { Runner, Schedule, Switch }
-import ./timeline { Event, Pasts, Timeline }
+import ./plan { Move, Plan, Role }
+import ./runner { Runner, Schedule }
+import ./timeline { Event, Pasts, Race, Timeline }
 
-// Why a step is where it is.
-type Role =
-  | in_turn
-  | leading_up  // It's in the past of a step that overtakes.
-  | overtaking
-  | delayed                   // A write that reads have overtaken. It comes straight after them.
-  | hastened(reader: Thread)  // A write that overtakes a read. Other reads may still come first.
-
-data Move { position: Size, thread: Thread, role: Role }
-
-// The positions of two events in a run's timeline.
-data Race { earlier: Size, later: Size }
-
-// Steps that led up to an overtaking one, and that now start at `new_position` and lead up to
-// another.
-data Stretch { position: Size, new_position: Size, steps: Size = 1 }
-
-// The same steps can be dropped by every branch in turn, so no branch keeps a copy of them.
-type Dropped = move(Move) | stretch(Stretch)
-
-// A race that was reversed, and what had to be dropped from the plan to do so. A branch adds at
-// most one stretch and two moves to the plan, so on average it drops no more than that.
-data Branch { race: Race, dropped: List<Dropped> }
-
-pub type Families {
-  code: Frozen<Code>,
-  plan: List<Move> = [],  // The steps that aren't left to take turns, in order.
-  // Each has added a step that stays in the plan, so there are no more of them than a run has
-  // steps.
-  branches: List<Branch> = [],
-}
+pub type Families { code: Frozen<Code>, plan: Plan = Plan.new() }
 
 // Starts at the family in which the threads just take turns.
 pub fn Families.new(code: Frozen<Code>) -> Families { Families { code } }
 
-pub fn Families.schedule(self) -> Schedule {
-  :switches(@plan.map(move => Switch { step: move.position + 1, thread: move.thread }))
-}
+pub fn Families.schedule(self) -> Schedule { @plan.schedule() }
 
 // Moves on to another family, or returns false if there are no more. `latest` has to be the whole
 // run of the present schedule, up to where no thread can step.
@@ -65,14 +33,13 @@ pub fn Families.advance(edit self, take latest: Timeline) -> Bool {
     // Each timeline is freed before the next is made.
     timeline = unused.take() else @replay()
     pasts = Pasts.of(timeline)
-    if next_race(timeline, pasts, @plan, after) is some(race) {
-      @reverse(timeline, pasts, race)
+    if next_race(timeline, pasts, @plan.moves, after) is some(race) {
+      @plan.reverse(timeline, pasts, race)
       return true
     }
 
-    branch = @branches.pop() else return false
-    @undo(timeline, branch)
-    after = branch.race
+    after = @plan.undo(timeline)
+    if after is none { return false }
   }
 }
 
@@ -81,74 +48,6 @@ fn Families.replay(self) -> Timeline {
   schedule = @schedule()
   var runner = Runner.new(@code, schedule, Size.largest())
   Timeline.of(edit runner) catch _ { panic("this schedule worked before") }
-}
-
-fn Families.reverse(edit self, timeline: Timeline, pasts: Pasts, race: Race) {
-  (first, second) = (timeline.events[race.earlier], timeline.events[race.later])
-  dropped = @drop_moves_from(race.earlier)
-  lead = lead_up(timeline, pasts, race)
-  for at, step in lead {
-    thread = timeline.events[step].thread
-    @plan.push(Move { position: race.earlier + at, thread, role: :leading_up })
-  }
-
-  position = race.earlier + lead.size
-  role: Role = if first.action.is_read() { :hastened(first.thread) } else { :overtaking }
-  @plan.push(Move { position, thread: second.thread, role })
-
-  // Any number of reads can overtake a write, so it's put next, where the others will race with it.
-  if second.action.is_read() {
-    write_role = dropped.first_where(move => move.position == race.earlier)?.role else :delayed
-    @plan.push(Move { position: position + 1, thread: first.thread, role: write_role })
-  }
-
-  @branches.push(Branch.new(race, dropped, lead))
-}
-
-// The steps that bring a race's later event to where it can take the earlier one's place.
-fn lead_up(timeline: Timeline, pasts: Pasts, race: Race) -> List<Size> {
-  var steps = List<Size>()
-  for step in race.earlier..timeline.steps {
-    if pasts.precedes(step, race.later) { steps.push(step) }
-  }
-
-  steps
-}
-
-// Every step that overtakes after a race's earlier event is in its `lead`. So are the steps that
-// led up to those, which therefore stay together.
-fn Branch.new(race: Race, moves: [Move], lead: [Size]) -> Branch {
-  var dropped = List<Dropped>()
-  for move in moves {
-    if move.role is not :leading_up {
-      dropped.push(:move(move))
-    } else if edit dropped.last() is some(:stretch(stretch)) {
-      stretch.steps += 1
-    } else {
-      new_position = race.earlier + lead.partition_point(step => step < move.position)
-      dropped.push(:stretch(Stretch { position: move.position, new_position }))
-    }
-  }
-
-  Branch { race, dropped }
-}
-
-// Puts the plan back as it was before a branch. `timeline` is of that branch's own run.
-fn Families.undo(edit self, timeline: Timeline, branch: Branch) {
-  _ = @drop_moves_from(branch.race.earlier)
-  for dropped in branch.dropped {
-    match dropped {
-      :move(move) => @plan.push(move)
-      :stretch(Stretch { position, new_position, steps }) => for at in 0..steps {
-        thread = timeline.events[new_position + at].thread
-        @plan.push(Move { position: position + at, thread, role: :leading_up })
-      }
-    }
-  }
-}
-
-fn Families.drop_moves_from(edit self, position: Size) -> List<Move> {
-  @plan.split_off(@plan.partition_point(move => move.position < position))
 }
 
 // Finds the next race that this run is the one to reverse. Races are in order of the later event's

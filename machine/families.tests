@@ -5,7 +5,9 @@ import random
 import ./kinship { Taken, family_of, taken_in }
 import ./listing
 import ./machine { Machine }
+import ./plan { expect_way_back }
 import ./samples { compile_lines }
+import ../checker/conflict { Thread }
 
 // Returns every family that the machine can go on to. Two schedules of one family leave it in the
 // same state, so `seen` saves going on from both.
@@ -29,21 +31,6 @@ fn plain_families(
   found
 }
 
-// Expects the branches to keep little, and the last to restore the plan that it started from.
-// `plans` has a copy of the latest plan at each depth.
-fn expect_way_back(families: Families, timeline: Timeline, edit plans: List<List<Move>>) {
-  depth = families.branches.size
-  expect depth <= timeline.steps and families.branches.sum(it => it.dropped.size) <= 3 * depth
-
-  plans.truncate(depth)
-  plans.push(families.plan)
-  if families.branches.last() is some(branch) {
-    var undone = copy families
-    undone.undo(timeline, branch)
-    expect undone.plan == plans[depth - 1]
-  }
-}
-
 // Expects one run for each family, and returns how many there are.
 fn checked_count(lines: Str) -> Int {
   code = Frozen.of(compile_lines(lines))
@@ -54,7 +41,7 @@ fn checked_count(lines: Str) -> Int {
     var runner = Runner.new(code, schedule, 1000)
     timeline = Timeline.of(edit runner)
     found.push(family_of(runner.finish().trace().lines().map(row => taken_in(row))))
-    expect_way_back(families, timeline, edit plans)
+    expect_way_back(families.plan, timeline, edit plans)
     if not families.advance(timeline) { break }
   }
 
