@@ -2,12 +2,12 @@
 
 import random
 
+import ../checker/conflict { Thread }
 import ./kinship { Taken, family_of, taken_in }
 import ./listing
 import ./machine { Machine }
-import ./plan { expect_way_back }
+import ./plan { Move, expect_way_back }
 import ./samples { compile_lines }
-import ../checker/conflict { Thread }
 
 // Returns every family that the machine can go on to. Two schedules of one family leave it in the
 // same state, so `seen` saves going on from both.

@@ -34,8 +34,8 @@ pub fn Event.rival_of(self, action: Action) -> Size? {
   if action.is_read() { @place.last_change } else { @place.last_use }
 }
 
-// The positions of two events that interfere, where the later one's thread comes to it without
-// depending on the earlier one.
+// The positions of two events that interfere. They race if the later one's thread comes to it
+// without depending on the earlier one.
 pub data Race { earlier: Size, later: Size }
 
 // The first `steps` events were taken. The rest are those that threads were left waiting to take.
