@@ -1,59 +1,39 @@
 // Checks that a crowd of threads which add no families only adds its own steps to a sweep's time.
 
 import atomicity { Limits, Program }
-import unix { Process }
 
-data Unexpected { title: Text }
-data TooSlow { title: Text }
+import ./programs { compile_lines, copies, rounds }
+import ./tools { measure }
 
-// This is the processor's time, which other work on the machine hardly changes.
-fn used_micros() -> Int {
-  :ok(user, system, _) = Process.resource_usage() else panic("a process can see what it has used")
-  user + system
-}
-
-// Each copy has its own number in place of every `@`, and the next in place of every `^`.
-fn copies(lines: Str) -> Text {
-  List.filled_by(1000, n => lines.replace("@", "{n}").replace("^", "{n + 1}")).join(";")
-}
+fn for_each_worker(lines: Str) -> Text { copies(1000, lines) }
 
 // Four threads that share a counter make 2,520 families. A boss and its workers add none.
 fn crowd(boss: Str, worker: Str, declarations: Str = "") -> Program {
   bump = "lock m;c = c + 1;unlock m"
-  lines = "shared c = 0;shared g = 0;shared ready = 0;shared size = 1;mutex m;{declarations};"
-    + "thread a, b, d, e;{bump};{bump};end;thread boss;{boss};end;"
-    + copies("thread w@;{worker};end")
-  atomicity.compile(lines.replace(";", "\n"))
-}
-
-fn rounds(count: Int, body: Str = "") -> Text {
-  "local i = 0;while i < {count};i = i + 1;{body};end"
+  compile_lines(
+    "shared c = 0;shared g = 0;shared ready = 0;shared size = 1;mutex m;{declarations};"
+      + "thread a, b, d, e;{bump};{bump};end;thread boss;{boss};end;"
+      + for_each_worker("thread w@;{worker};end")
+  )
 }
 
 fn check_whole(title: Str, program: Program) {
-  start = used_micros()
-  if program.sweep() != :serializable(2520) { fail Unexpected { title } }
-
-  ms = (used_micros() - start) / 1000
-  Console.print("{title}: {ms} ms")
-  if ms >= 10_000 { fail TooSlow { title } }
+  measure(title, () => program.sweep() == :serializable(2520)).expect_time_under(10s)
 }
 
 // A sweep runs each schedule about twice, and records it. Finding the next may not cost much more.
 fn check_against_runs(title: Str, program: Program) {
-  (max_runs, start) = (200, used_micros())
-  for _ in 0..max_runs {
-    if program.run(:switches([])).steps > 10_000 { panic("the sweep would stop at its first run") }
-  }
+  max_runs = 200
+  alone = measure("{title}, the runs alone", () => {
+    // A sweep would stop at a longer run.
+    List.filled_by(max_runs, _ => program.run(:switches([])).steps).all(steps => steps <= 10_000)
+  })
 
-  middle = used_micros()
-  if program.sweep(Limits { max_runs }) is :flagged(_) | :serializable(_) | :unfinished(_, true) {
-    fail Unexpected { title }
-  }
+  swept = measure("{title}, swept", () => {
+    program.sweep(Limits { max_runs }) is :gave_up | :unfinished(_, false)
+  })
 
-  ratio = (used_micros() - middle) / (middle - start)
-  Console.print("{title}: {ratio} times as long as the runs alone")
-  if ratio >= 15 { fail TooSlow { title } }
+  swept.expect_time_under(alone.time * 15)
 }
 
 // The ways in which workers can wait while the boss counts g up to 3,000.
@@ -68,8 +48,8 @@ table Waiting        | worker: Str {
 
 // The ways in which thousands of steps can come before each worker's next one.
 fn check_long_pasts() {
-  flags = "shared f0 = 0;{copies("shared f^ = 0")}"
-  setup = "size = 2;{copies("f@ = 0")};{rounds(4000)};ready = 1;f0 = 1"
+  flags = "shared f0 = 0;{for_each_worker("shared f^ = 0")}"
+  setup = "size = 2;{for_each_worker("f@ = 0")};{rounds(4000)};ready = 1;f0 = 1"
   reader = "await ready;local n = size"
   check_against_runs("reading a setting", crowd(setup, reader, flags))
   check_against_runs("reading a job each", crowd(setup, "await f0;local n = f@", flags))
@@ -82,7 +62,7 @@ fn check_long_pasts() {
   helper = "shared h = 0;thread helper;{rounds(1200, "await g == i;h = i")};end"
   check_against_runs("after two threads' setup", crowd(helped, reader, helper))
 
-  barriers = "{copies("await f@ == 1")};g = 1;{copies("await f@ == 2")};ready = 1"
+  barriers = "{for_each_worker("await f@ == 1")};g = 1;{for_each_worker("await f@ == 2")};ready = 1"
   check_against_runs("after barriers", crowd(barriers, "f@ = 1;await g;f@ = 2;{reader}", flags))
 }
 

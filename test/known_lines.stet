@@ -2,26 +2,13 @@
 // takes no memory, and that a long list of lines takes little time.
 
 import atomicity { Limits }
-import unix { Process }
 
-data Unexpected { title: Text }
-data TooCostly { title: Text, ms: Int, bytes: Int }
-
-// Returns the processor's time so far, and the most memory that has been used.
-fn usage() -> (Int, Int) {
-  :ok(user, system, bytes) =
-    Process.resource_usage() else panic("a process can see what it has used")
-  ((user + system) / 1000, bytes)
-}
+import ./tools { measure }
 
 fn check(title: Str, max_growth: Int, is_right: fn() -> Bool) {
-  before = usage()
-  if not is_right() { fail Unexpected { title } }
-
-  after = usage()
-  (ms, bytes) = (after.0 - before.0, after.1 - before.1)
-  Console.print("{title}: {ms} ms, and the peak has grown by {bytes} bytes")
-  if ms > 30_000 or bytes > max_growth { fail TooCostly { title, ms, bytes } }
+  cost = measure(title, is_right)
+  cost.expect_time_under(30s)
+  cost.expect_growth_within(max_growth)
 }
 
 // Every access is locked, but nearly every run loses an increment on line 9.
