@@ -2,9 +2,9 @@
 // has stopped them and however the program is run.
 
 import atomicity { Limits, Program }
-import unix { Process }
 
-data TooSlow { titles: List<Text> }
+import ./programs { thread_names }
+import ./tools { Cost, measure }
 
 const rounds = 1_000_000
 
@@ -30,8 +30,6 @@ table Idleness | body: Str {
 type Way = in_turns | at_random | in_a_search | in_a_sweep
 
 fn crowd(size: Int, idleness: Idleness) -> Program {
-  names = List.filled_by(size, n => "t{n}").join(", ")
-
   // Those that watch are waiting on a variable that changes each time around the loop.
   pass = "left = left - 1"
   job = work.replace(pass, if idleness is :watching { "progress = left\n{pass}" } else { pass })
@@ -42,41 +40,27 @@ fn crowd(size: Int, idleness: Idleness) -> Program {
     thread worker
       {job}
     end
-    thread {names}
+    thread {thread_names(size)}
       {idleness.body}
     end
     """)
 }
 
-// This is the processor's time, which other work on the machine hardly changes.
-fn used_micros() -> Int {
-  :ok(user, system, _) = Process.resource_usage() else panic("a process can see what it has used")
-  user + system
-}
-
-fn micros_to_run(program: Program, way: Way) -> Int {
-  start = used_micros()
-  is_done = match way {
+fn cost_of(size: Int, idleness: Idleness, way: Way) -> Cost {
+  (program, limits) = (crowd(size, idleness), Limits { max_runs: 1, max_steps: rounds })
+  measure("{size} {idleness}, {way}", () => match way {
     :in_turns => program.run(:switches([])).steps > rounds
     :at_random => program.run(:random(1)).steps > rounds
-    :in_a_search => program.search(Limits { max_runs: 1, max_steps: rounds }) is :unfinished(_)
-    :in_a_sweep => program.sweep(Limits { max_runs: 1, max_steps: rounds }) is :unfinished(_, _)
-  }
-
-  if not is_done { panic("the loop was cut short") }
-  used_micros() - start
+    :in_a_search => program.search(limits) is :unfinished(_)
+    :in_a_sweep => program.sweep(limits) is :unfinished(_, _)
+  })
 }
 
 fn main() {
-  var titles = List<Text>()
   for idleness in Idleness.all {
     for way in Way.all {
-      ratio = micros_to_run(crowd(2000, idleness), way) / micros_to_run(crowd(1, idleness), way)
-      title = "2,000 {idleness} threads, {way}"
-      Console.print("{title}: {ratio} times as long as with one")
-      if ratio >= 10 { titles.push(title) }
+      (crowded, with_one) = (cost_of(2000, idleness, way), cost_of(1, idleness, way))
+      crowded.expect_time_under(with_one.time * 10)
     }
   }
-
-  if not titles.is_empty() { fail TooSlow { titles } }
 }

@@ -2,23 +2,15 @@
 
 import atomicity { compile }
 
-data Unexpected { title: Text }
-
-fn expect_true(
-  title: Str,
-  is_right: fn() -> Bool fails atomicity.SourceError | atomicity.BadSwitch,
-) {
-  start = Clock.monotonic()
-  if not is_right() { fail Unexpected { title } }
-  Console.print("{title}: {(Clock.monotonic() - start).ms()} ms")
-}
+import ./programs { thread_names }
+import ./tools { measure }
 
 // Each thread adds to a count `rounds` times, with `gap` between its read and its write.
 fn counters(threads: Int, rounds: Int, gap: Str = "") -> Text {
   """
     shared count = 0
     mutex guard
-    thread {List.filled_by(threads, n => "t{n}").join(", ")}
+    thread {thread_names(threads)}
       local left = {rounds}
       while left > 0
         atomic add
@@ -35,44 +27,44 @@ fn counters(threads: Int, rounds: Int, gap: Str = "") -> Text {
 }
 
 fn main() {
-  expect_true("ten million steps", () => {
+  _ = measure("ten million steps", () => {
     run = compile(counters(8, 250_000)).run(:random(1))
     run.steps == 10_000_000 and run.violations.is_empty() and run.values["count"] == 2_000_000
   })
 
-  expect_true("the most threads", () => {
+  _ = measure("the most threads", () => {
     run = compile(counters(65_536, 1)).run(:switches([]))
     run.ending == :finished and run.violations.is_empty() and run.values["count"] == 65_536
   })
 
-  expect_true("the most threads, at random", () => {
+  _ = measure("the most threads, at random", () => {
     run = compile(counters(65_536, 1)).run(:random(1))
     run.ending == :finished and run.violations.is_empty() and run.values["count"] == 65_536
   })
 
-  expect_true("the most threads, each awaiting a pool of one", () => {
+  _ = measure("the most threads, each awaiting a pool of one", () => {
     pooled = counters(65_536, 1).replace("atomic add", "await count == 0\natomic add")
     run = compile(pooled.replace("unlock guard", "count = 0\nunlock guard")).run(:switches([]))
     run.ending == :finished and run.violations.is_empty() and run.steps == 7 * 65_536
   })
 
-  expect_true("the most threads, all left waiting", () => {
+  _ = measure("the most threads, all left waiting", () => {
     run = compile(counters(65_536, 1, "await count < 0")).run(:random(1))
     run.ending == :deadlocked and run.wait_reports().size == 65_536
   })
 
-  expect_true("a report for each of many violations", () => {
+  _ = measure("a report for each of many violations", () => {
     run = compile(counters(8, 10_000, "unlock guard\nlock guard"))
       .run(:random(1), kept_per_line: Int.max_value())
     run.reports().size > 10_000 and run.trace().count("closes a cycle") == run.violations.size
   })
 
-  expect_true("a search of as many runs as the default allows", () => {
+  _ = measure("a search of as many runs as the default allows", () => {
     compile(counters(4, 5)).search() == :gave_up
   })
 
   // Every section is open and leads to all those after it, which is the graph's worst case.
-  expect_true("a cycle through a thousand open sections", () => {
+  _ = measure("a cycle through a thousand open sections", () => {
     var checker = atomicity.Checker<u8>.new(1000)
     for thread in 0..1000 {
       checker.begin(u16(thread))

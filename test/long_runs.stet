@@ -4,6 +4,7 @@ import atomicity { Checker, Thread }
 import random
 
 import ./plain_graph { PlainGraph }
+import ./tools { expect_that, measure }
 
 // Sections read a setting that all threads share, and then update records of one word each.
 data Load {
@@ -19,8 +20,6 @@ data Load {
 
 data Worker { done: Int = 0, record: Int? = none }
 data Outcome { reports: Int = 0, most_edges: Int = 0, most_accesses: Int = 0 }
-data Disagreement { load: Text, access: Int }
-data Unexpected { load: Text, outcome: Outcome }
 
 const setting: u64 = 0
 
@@ -63,9 +62,8 @@ fn play(load: Load) -> Outcome {
 
     if load.is_compared {
       closing = found.map(violation => violation.edges[violation.edges.size - 1].earlier.number)
-      if closing != plain.access(thread, address, is_write) {
-        fail Disagreement { load: load.title, access: checker.access_count }
-      }
+      is_same = closing == plain.access(thread, address, is_write)
+      expect_that(load.title, is_same, "the plain graph's answer at each access")
     }
 
     if worker.done == load.updates {
@@ -88,11 +86,13 @@ fn play(load: Load) -> Outcome {
 }
 
 fn expect_outcome(load: Load, is_right: fn(Outcome) -> Bool) {
-  start = Clock.monotonic()
-  outcome = play(load)
-  each_ns = (Clock.monotonic() - start).micros() * 1000 / load.accesses
-  Console.print("{load.title}: {each_ns} ns an access, {outcome}")
-  if not is_right(outcome) { fail Unexpected { load: load.title, outcome } }
+  cost = measure(load.title, () => {
+    outcome = play(load)
+    Console.print("{load.title}: {outcome}")
+    is_right(outcome)
+  })
+
+  Console.print("{load.title}: {cost.time.micros() * 1000 / load.accesses} ns an access")
 }
 
 fn main() {

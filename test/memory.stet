@@ -2,9 +2,8 @@
 // only count nodes, edges and accesses, so they can't see memory that's kept for no purpose.
 
 import atomicity { Checker, Footprint, Thread }
-import unix { Process }
 
-data TooLarge { bytes: Int, allowed: Int }
+import ./tools { expect_that, peak }
 
 const threads = 2000
 
@@ -13,14 +12,9 @@ fn allowance(held: Footprint) -> Int {
   16_000_000 + 1000 * (held.nodes + held.edges + held.accesses)
 }
 
-fn peak_bytes() -> Int {
-  :ok(_, _, bytes) = Process.resource_usage() else panic("a process can see what it has used")
-  bytes
-}
-
 fn main() {
   var checker = Checker<u8>.new(threads), allowed = 0
-  before = peak_bytes()
+  before = peak()
 
   // Each thread in turn opens a section that leads to all the others, and then ends it.
   for writer in 0..threads {
@@ -31,7 +25,7 @@ fn main() {
     checker.end(Thread(writer))
   }
 
-  bytes = peak_bytes() - before
+  bytes = peak() - before
   Console.print("the peak grew from {before} by {bytes} bytes, of {allowed} allowed")
-  if bytes > allowed { fail TooLarge { bytes, allowed } }
+  expect_that("ended sections", bytes <= allowed, "a peak in line with the footprint")
 }

@@ -1,10 +1,10 @@
 // Checks that a run's memory doesn't grow with its length, whatever its threads keep doing and
 // however it's run. Every load is first run briefly, and no long run may then raise the peak much.
 
-import atomicity { Limits, Program }
-import unix { Process }
+import atomicity { Limits, Run }
 
-data Grew { title: Text, bytes: Int }
+import ./programs { compile_lines, thread_names }
+import ./tools { Cost, measure, peak }
 
 const short_run = 100_000
 const long_run = 4_000_000
@@ -31,16 +31,10 @@ table Load         | threads: Int | body: Str {
 
 type Way = in_turns | at_random | in_a_search
 
-fn program_of(load: Load) -> Program {
-  names = List.filled_by(load.threads, n => "t{n}").join(", ")
-  lines = "shared x = 0;shared y = 0;mutex m;thread {names};while 1;{load.body};end;end"
-  atomicity.compile(lines.replace(";", "\n"))
-}
-
-// Returns the most memory that the process has used so far.
-fn peak_after(load: Load, way: Way, max_steps: Size) -> Int {
-  program = program_of(load)
-  run = match way {
+fn run_of(load: Load, way: Way, max_steps: Size) -> Run {
+  threads = "thread {thread_names(load.threads)};while 1;{load.body};end;end"
+  program = compile_lines("shared x = 0;shared y = 0;mutex m;{threads}")
+  match way {
     :in_turns => program.run(:switches([]), max_steps)
     :at_random => program.run(:random(1), max_steps)
     :in_a_search => match program.search(Limits { max_runs: 1, max_steps }) {
@@ -48,23 +42,20 @@ fn peak_after(load: Load, way: Way, max_steps: Size) -> Int {
       :gave_up | :serializable(_) => panic("no load ever finishes")
     }
   }
+}
 
-  if run.steps != max_steps { panic("the run was cut short") }
-  :ok(_, _, bytes) = Process.resource_usage() else panic("a process can see what it has used")
-  bytes
+fn cost_of(load: Load, way: Way, steps: Size) -> Cost {
+  measure("{load}, {way}, {steps} steps", () => run_of(load, way, steps).steps == steps)
 }
 
 fn main() {
-  var before = 0
   for load in Load.all {
-    for way in Way.all { before = peak_after(load, way, short_run) }
+    for way in Way.all { _ = cost_of(load, way, short_run) }
   }
 
+  // The long runs share one allowance, so it also catches growth that's spread over several.
+  limit = peak() + allowance
   for load in Load.all {
-    for way in Way.all {
-      (title, bytes) = ("{load}, {way}", peak_after(load, way, long_run) - before)
-      Console.print("{title}: the peak has grown from {before} by {bytes} bytes")
-      if bytes > allowance { fail Grew { title, bytes } }
-    }
+    for way in Way.all { cost_of(load, way, long_run).expect_peak_under(limit) }
   }
 }
