@@ -12,6 +12,7 @@ import ./checker/report
 import ./machine/arithmetic
 import ./machine/code { Code }
 import ./machine/compiler
+import ./machine/findings
 import ./machine/machine
 import ./machine/runner { Runner }
 import ./machine/search
@@ -46,8 +47,8 @@ pub type Run = runner.Run
 pub type KeptPerLine = tally.KeptPerLine
 pub type LineCount = tally.LineCount
 pub type Ending = runner.Ending
-pub type Limits = search.Limits
-pub type Verdict = search.Verdict
+pub type Limits = findings.Limits
+pub type Verdict = findings.Verdict
 pub type SweepVerdict = sweep.SweepVerdict
 
 // Threads and their shared variables, ready for the simulated machine.

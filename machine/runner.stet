@@ -54,11 +54,6 @@ pub type Run {
     any violation in @violations { it.line == violation.closing_access().note.line }
   }
 
-// Whether the run has a violation on a line that isn't listed.
-pub spec fn has_unlisted_violation(run: Run, lines: [Int]) -> Bool {
-  any violation in run.violations { not lines.has(violation.closing_access().note.line) }
-}
-
 // Shows the interleaving behind each violation that was kept.
 pub fn Run.reports(self) -> List<Text> {
   @violations.map(violation => report.explain(violation, access => listing.label(@code, access)))

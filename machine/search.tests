@@ -6,7 +6,7 @@ import ./machine { Machine }
 import ./model { expect_same_run }
 import ./outcomes { every_outcome, outcomes_in_order }
 import ./programs { draw }
-import ./runner { Switch }
+import ./runner { Ending, Switch }
 import ./samples { compile_lines, leaky_counter, sound_counter }
 
 fn verdict(lines: Str, limits: Limits = Limits {}, known_lines: [Int] = []) -> Verdict {

@@ -2,8 +2,8 @@
 
 import ./code { Code }
 import ./families { Families }
-import ./runner { Run, Runner, Schedule, has_unlisted_violation }
-import ./search { Limits, has_new_violation }
+import ./findings { Findings, Limits, has_new_violation, has_unlisted_violation }
+import ./runner { Run, Runner, Schedule }
 import ./timeline { Timeline }
 
 // The sweep ends with the first of these that applies. Only `serializable` clears the program, so
@@ -66,25 +66,34 @@ pub fn sweep(code: Frozen<Code>, limits: Limits, known_lines: [Int] = []) -> Swe
   claim if result is :unfinished(run, _) { run.ending != :finished }
 
   known = Set.of(known_lines)
-  var families = Families.new(code), tried: Size = 0, has_more = true
-  var unfinished: Run? = none, passed_over: Run? = none
-  while has_more and tried < limits.max_runs {
+  var families = Families.new(code), findings = Findings.new(), has_more = true
+  while has_more and findings.tried < limits.max_runs {
+    invariant if findings.unfinished is none {
+      every try_family returned trial {
+        trial.run.ending == :finished and trial.run.crashes.is_empty()
+      }
+    }
+
+    invariant (findings.passed_over is none)
+      == every try_family returned trial { trial.run.violations.is_empty() }
+
     Trial { run, timeline } = try_family(code, families.schedule(), limits.max_steps)
-    tried += 1
     if has_new_violation(run, known) { return :flagged(run) }
-    if not run.violations.is_empty() and passed_over is none { passed_over = run }
-    if run.is_cut_short { return :unfinished(unfinished else run, false) }
-    if run.ending != :finished and unfinished is none { unfinished = run }
+    is_cut_short = run.is_cut_short
+    findings.add(run)
+
+    // Unlike a search, a sweep needs the whole of each run to find the next.
+    if is_cut_short { break }
     has_more = families.advance(timeline)
   }
 
-  if unfinished is some(run) {
-    return :unfinished(run, not has_more and passed_over is none)
+  has_tried_all = not has_more and findings.passed_over is none
+  match findings.verdict(has_more) {
+    :flagged(run) => :flagged(run)
+    :unfinished(run) => :unfinished(run, has_tried_all)
+    :gave_up => :gave_up
+    :serializable(count) => :serializable(count)
   }
-
-  if has_more { return :gave_up }
-  if passed_over is some(run) { return :flagged(run) }
-  :serializable(tried)
 }
 
 fn try_family(code: Frozen<Code>, schedule: Schedule, max_steps: Size) -> Trial {
