@@ -12,7 +12,7 @@ import ../checker/recording { Recording }
 import ./arithmetic { Cause, calculate }
 import ./code { Code, Instruction, Operation }
 import ./condition { Condition }
-import ./readiness { Need, Readiness }
+import ./state { Need, SharedState }
 
 // The machine's note on an access: the value read or written, and where that happened in the
 // source and in the compiled code.
@@ -34,7 +34,7 @@ type Core { position: Size, locals: List<Int>, stack: List<Int> = [] }
 pub type Machine {
   code: read Code,
   cores: List<Core>,
-  readiness: Readiness,
+  state: SharedState,
   checker: Checker<Site>,
   pub readonly crashes: List<Crash> = [],
 }
@@ -49,7 +49,7 @@ spec fn Machine.notes_awaits(self) -> Bool {
 
 spec fn Machine.notes_await(self, thread: Int) -> Bool {
   written = @condition_at(thread) else return true
-  @readiness.needs.get(thread) is some(:condition(needed))
+  @state.needs.get(thread) is some(:condition(needed))
     and needed.is_filled_from(written, @cores[thread].locals)
 }
 
@@ -64,7 +64,7 @@ spec fn Machine.condition_at(self, thread: Int) -> Condition? {
 pub proof fn awaits_are_exact(machine: Machine, thread: Thread) {
   require machine.notes_awaits()
   claim if machine.condition_at(thread) is some(written) {
-    machine.readiness.needs.get(thread) is some(:condition(needed))
+    machine.state.needs.get(thread) is some(:condition(needed))
       and needed.is_filled_from(written, machine.cores[thread].locals)
       and machine.can_step(thread)
         == (machine.memory().get(written.variable) is some(value) and needed.lets_pass(value))
@@ -72,10 +72,10 @@ pub proof fn awaits_are_exact(machine: Machine, thread: Thread) {
 }
 
 // The accesses that the checker has been told of.
-pub spec fn Machine.run(self) -> Recording<Site> { @checker.run }
+pub spec fn Machine.recording(self) -> Recording<Site> { @checker.run }
 
 pub fn Machine.new(code: Code) -> Machine {
-  claim result.run().accesses.size == 0, result.notes_awaits()
+  claim result.recording().accesses.size == 0, result.notes_awaits()
 
   memory = code.variables.map(variable => variable.initial)
   var machine = Machine {
@@ -84,7 +84,7 @@ pub fn Machine.new(code: Code) -> Machine {
       position: it.position,
       locals: List.filled(it.local_count, 0),
     }),
-    readiness: Readiness.new(code.threads.size, code.mutexes.size, memory),
+    state: SharedState.new(code.threads.size, code.mutexes.size, memory),
     checker: Checker.new(code.threads.size),
   }
 
@@ -101,27 +101,25 @@ pub fn Machine.thread_count(self) -> Size { @cores.size }
 
 pub fn Machine.mutex_count(self) -> Size { @code.mutexes.size }
 
-pub fn Machine.memory(self) -> [Int] { @readiness.memory }
-
-pub fn Machine.has_finished(self, thread: Thread) -> Bool { @next_operation(thread) is :halt }
+pub fn Machine.memory(self) -> [Int] { @state.memory }
 
 pub fn Machine.has_all_finished(self) -> Bool {
   @cores.all(core => @code.instructions[core.position].operation is :halt)
 }
 
 // The threads that can take a step.
-pub fn Machine.ready(self) -> read BitSet { @readiness.threads }
+pub fn Machine.ready(self) -> read BitSet { @state.ready }
 
 pub fn Machine.can_step(self, thread: Thread) -> Bool { @ready().has(thread) }
 
-pub fn Machine.need(self, thread: Thread) -> read Need { @readiness.needs[thread] }
+pub fn Machine.need(self, thread: Thread) -> read Need { @state.needs[thread] }
 
 // Lists the threads that haven't stopped and can't take a step, in order.
 pub fn Machine.waits(self) -> List<Wait> {
   var waits = List<Wait>()
-  for thread, need in @readiness.needs {
+  for thread, need in @state.needs {
     awaited: Awaited = match need {
-      :mutex(mutex) => :mutex(@code.mutexes[mutex], @readiness.holders[mutex] else continue)
+      :mutex(mutex) => :mutex(@code.mutexes[mutex], @state.holders[mutex] else continue)
       :condition(_) if @can_step(Thread(thread)) => continue
       :condition(condition) => :variable(@code.variables[condition.variable].name)
       :nothing | :stopped => continue
@@ -142,7 +140,7 @@ pub fn Machine.step(edit self, thread: Thread) -> Step {
     :read(variable) => @has_accessed(old self, result, :read, variable)
     :await(index) => @has_accessed(old self, result, :read, @code.conditions[index].variable)
     :write(variable) => @has_accessed(old self, result, :write, variable)
-    else => identical(@run(), (old self).run()) and result.violation is none
+    else => identical(@recording(), (old self).recording()) and result.violation is none
   }
 
   // Only a write changes memory.
@@ -161,23 +159,23 @@ pub fn Machine.step(edit self, thread: Thread) -> Step {
   core.position += 1
   match operation {
     :read(variable) => {
-      site.value = @readiness.memory[variable]
+      site.value = @state.memory[variable]
       core.stack.push(site.value)
       violation = @checker.read(thread, u64(variable), site)
     }
     :await(index) => {
       variable = @code.conditions[index].variable
-      site.value = @readiness.memory[variable]
+      site.value = @state.memory[variable]
       core.stack.push(site.value)
       violation = @checker.read(thread, u64(variable), site)
     }
     :write(variable) => {
       site.value = core.pop()
-      @readiness.set_value(variable, site.value)
+      @state.set_value(variable, site.value)
       violation = @checker.write(thread, u64(variable), site)
     }
-    :lock(mutex) => @readiness.set_holder(mutex, thread)
-    :unlock(mutex) => @readiness.set_holder(mutex, none)
+    :lock(mutex) => @state.set_holder(mutex, thread)
+    :unlock(mutex) => @state.set_holder(mutex, none)
     :repeat(target) => core.position = target
     else => panic("a thread only pauses before a step")
   }
@@ -189,15 +187,15 @@ pub fn Machine.step(edit self, thread: Thread) -> Step {
 }
 
 spec fn Machine.has_accessed(self, before: Machine, step: Step, kind: Kind, variable: Int) -> Bool {
-  access = @run().accesses.last() else return false
-  @run().accesses == before.run().accesses + [access]
-    and @run().are_flagged == before.run().are_flagged + [step.violation is not none]
+  access = @recording().accesses.last() else return false
+  @recording().accesses == before.recording().accesses + [access]
+    and @recording().are_flagged == before.recording().are_flagged + [step.violation is not none]
     and (access.thread, access.kind, access.note) == (step.thread, kind, step.site)
     and access.address == variable
     and step.access == access.number
     and @memory().get(variable) == step.site.value
     and if step.violation is some(violation) {
-      @run().has_all(violation.edges) and violation.closing_access() == access
+      @recording().has_all(violation.edges) and violation.closing_access() == access
     }
 }
 
@@ -206,7 +204,8 @@ pub fn Machine.next_operation(self, thread: Thread) -> Operation {
 }
 
 fn Machine.run_to_step(edit self, thread: Thread) {
-  claim identical(@run(), (old self).run()), @checker.access_count == old @checker.access_count
+  claim identical(@recording(), (old self).recording()),
+    @checker.access_count == old @checker.access_count
   claim @notes_await(thread), @cores.size == old @cores.size
   claim every other: Int {
     if other != thread and (old self).notes_await(other) { @notes_await(other) }
@@ -214,7 +213,7 @@ fn Machine.run_to_step(edit self, thread: Thread) {
 
   @run_private_code(thread) catch cause {
     @crashes.push(Crash { thread, line: @code.instructions[@cores[thread].position].line, cause })
-    @readiness.set_need(thread, :stopped)
+    @state.set_need(thread, :stopped)
     return
   }
 
@@ -225,7 +224,7 @@ fn Machine.run_to_step(edit self, thread: Thread) {
     else => :nothing
   }
 
-  @readiness.set_need(thread, need)
+  @state.set_need(thread, need)
 }
 
 fn Machine.run_private_code(edit self, thread: Thread) fails Cause {
@@ -249,7 +248,7 @@ fn Machine.run_private_code(edit self, thread: Thread) fails Cause {
       :test(index) => _ = @code.conditions[index].with_locals(core.locals).evaluate(core.pop())
       :begin => @checker.begin(thread)
       :end => @checker.end(thread)
-      :unlock(mutex) if @readiness.holders[mutex] != thread => fail :mutex_not_held
+      :unlock(mutex) if @state.holders[mutex] != thread => fail :mutex_not_held
       :read(_) | :await(_) | :write(_) | :lock(_) | :unlock(_) | :repeat(_) | :halt => return
     }
 

@@ -1,6 +1,8 @@
 import ./compiler { compile }
 import ./samples { compile_lines }
 
+fn Machine.has_finished(self, thread: Thread) -> Bool { @next_operation(thread) is :halt }
+
 fn value_of(expression: Str) -> Text {
   code = compile_lines("shared x = 6;thread a;x = {expression};end") catch e { return "{e}" }
   var machine = Machine.new(code)

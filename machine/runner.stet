@@ -85,9 +85,9 @@ pub type Runner {
   pub readonly steps: Size = 0,
 }
   // Every violation is counted, and those that are kept name accesses that the machine made.
-  claim @tally.total == @machine.run().are_flagged.count_of(true)
-  claim @tally.closers == flagged(@machine.run().accesses, @machine.run().are_flagged)
-  claim every violation in @tally.kept { @machine.run().has_all(violation.edges) }
+  claim @tally.total == @machine.recording().are_flagged.count_of(true)
+  claim @tally.closers == flagged(@machine.recording().accesses, @machine.recording().are_flagged)
+  claim every violation in @tally.kept { @machine.recording().has_all(violation.edges) }
 
 // The accesses that the checker answered with a violation.
 spec fn flagged(accesses: [Access<Site>], are_flagged: [Bool]) -> [Access<Site>] {
@@ -143,7 +143,7 @@ fn Runner.outcome(take self) -> Run {
   claim result.violations == (old @tally).kept, result.crashes == (old @machine).crashes
   claim result.violation_count == (old @tally).total
   claim are_counts_of(result.line_counts, (old @tally).closers)
-  claim result.violations.is_empty() == (old @machine).run().has_serial_order()
+  claim result.violations.is_empty() == (old @machine).recording().has_serial_order()
 
   is_cut_short = @next_in_turn() is not none
   ending: Ending = if not @machine.crashes.is_empty() {

@@ -1,5 +1,6 @@
-// Keeps track of who holds each mutex and what each variable holds, and so of the threads that can
-// take a step. Those are kept as bits, so that a schedule can pass over the others 64 at a time.
+// What the threads share: the value of each variable, and who holds each mutex. Those decide which
+// threads are ready to take a step, so that's kept up to date here too. The ready threads are kept
+// as bits, so that a schedule can pass over the others 64 at a time.
 
 import bitset { BitSet }
 
@@ -9,7 +10,7 @@ import ./condition { Condition }
 // What a thread's next step needs. A thread has `stopped` if it has finished or crashed.
 pub type Need = nothing | mutex(Size) | condition(Condition) | stopped
 
-pub type Readiness {
+pub type SharedState {
   waiters: List<BitSet>,  // For each mutex, the threads whose next step is to lock it.
   // For each variable, the threads whose next step is to await it. They're grouped by condition, so
   // that a write works each one out once, however many threads share it.
@@ -17,12 +18,12 @@ pub type Readiness {
   pub readonly needs: List<Need>,
   pub readonly holders: List<Thread?>,
   pub readonly memory: List<Int>,
-  pub readonly threads: BitSet = BitSet.new(),
+  pub readonly ready: BitSet = BitSet.new(),
 }
   // A thread is ready unless it has stopped, is waiting for a mutex that's held, or is awaiting a
   // condition that's false of the present value.
   claim every thread: Int {
-    @threads.has(thread) == match @needs.get(thread) {
+    @ready.has(thread) == match @needs.get(thread) {
       some(:nothing) => true
       some(:mutex(mutex)) => @holders.get(mutex) is some(none)
       some(:condition(condition)) =>
@@ -47,8 +48,8 @@ pub type Readiness {
   }
 
 // No thread is ready until it's given a need.
-pub fn Readiness.new(threads: Size, mutexes: Size, take memory: List<Int>) -> Readiness {
-  Readiness {
+pub fn SharedState.new(threads: Size, mutexes: Size, take memory: List<Int>) -> SharedState {
+  SharedState {
     waiters: List.filled(mutexes, BitSet.new()),
     watchers: List.filled_by(memory.size, _ => Map<Condition, BitSet>()),
     needs: List.filled(threads, Need.stopped),
@@ -57,7 +58,7 @@ pub fn Readiness.new(threads: Size, mutexes: Size, take memory: List<Int>) -> Re
   }
 }
 
-pub inline fn Readiness.set_need(edit self, thread: Thread, take need: Need) {
+pub inline fn SharedState.set_need(edit self, thread: Thread, take need: Need) {
   claim @needs == (old @needs).with_item_at(thread, old need)
   claim @holders == old @holders, @memory == old @memory
 
@@ -82,7 +83,7 @@ pub inline fn Readiness.set_need(edit self, thread: Thread, take need: Need) {
   }
 
   @needs[thread] = need
-  if is_ready { @threads.add(thread) } else { @threads.remove(thread) }
+  if is_ready { @ready.add(thread) } else { @ready.remove(thread) }
 }
 
 // A group goes with its last thread, or a long run would keep every condition that it had awaited.
@@ -91,19 +92,15 @@ fn leave(edit groups: Map<Condition, BitSet>, condition: Condition, thread: Thre
   if groups[condition].is_empty() { groups.swap_remove(condition) }
 }
 
-pub fn Readiness.set_holder(edit self, mutex: Size, holder: Thread?) {
+pub fn SharedState.set_holder(edit self, mutex: Size, holder: Thread?) {
   claim @holders == (old @holders).with_item_at(mutex, holder)
   claim @needs == old @needs, @memory == old @memory
 
   @holders[mutex] = holder
-  if holder is none {
-    @threads.add_all(@waiters[mutex])
-  } else {
-    @threads.remove_all(@waiters[mutex])
-  }
+  if holder is none { @ready.add_all(@waiters[mutex]) } else { @ready.remove_all(@waiters[mutex]) }
 }
 
-pub fn Readiness.set_value(edit self, variable: Size, value: Int) {
+pub fn SharedState.set_value(edit self, variable: Size, value: Int) {
   claim @memory == (old @memory).with_item_at(variable, value)
   claim @needs == old @needs, @holders == old @holders
 
@@ -111,16 +108,16 @@ pub fn Readiness.set_value(edit self, variable: Size, value: Int) {
   groups = @watchers[variable]
   for condition, group in groups {
     invariant every thread: Int {
-      @threads.has(thread)
+      @ready.has(thread)
         == if @needs.get(thread) is some(:condition(awaited))
             and awaited.variable == variable
             and not _rest.has(awaited) {
               awaited.lets_pass(value)
             } else {
-              (old @threads).has(thread)
+              (old @ready).has(thread)
             }
     }
 
-    if condition.lets_pass(value) { @threads.add_all(group) } else { @threads.remove_all(group) }
+    if condition.lets_pass(value) { @ready.add_all(group) } else { @ready.remove_all(group) }
   }
 }
