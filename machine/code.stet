@@ -49,3 +49,12 @@ pub data Code {
   sections: List<Text> = [],
   threads: List<ThreadStart> = [],
 }
+
+// An await reads its condition's variable.
+pub fn Code.variable_read_by(self, operation: Operation) -> Size {
+  match operation {
+    :read(variable) => variable
+    :await(index) => @conditions[index].variable
+    else => panic("no other operation is a read")
+  }
+}

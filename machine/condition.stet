@@ -1,7 +1,8 @@
 // The condition of an await, which has to be worked out before its thread takes the step.
 
-import ./arithmetic { Cause, calculate }
+import ./arithmetic { Cause }
 import ./code { Operation }
+import ./stack { Stack }
 
 // The operations are those of an expression, and its jumps count from the first of them. Every
 // `:read` among them is of `variable`, and gives the same value.
@@ -34,25 +35,22 @@ pub fn Condition.lets_pass(self, value: Int) -> Bool {
   answer != 0
 }
 
+// This has a loop of its own, apart from the machine's for a thread's code, since it's asked of
+// threads that haven't taken the step and of values in the past. It can't touch any thread, and a
+// read here isn't a step.
 pub fn Condition.evaluate(self, value: Int) -> Int fails Cause {
-  var stack = List<Int>(), position: Size = 0
+  var stack = Stack.new(), position: Size = 0
   while @operations.get(position) is some(operation) {
     position += 1
     match operation {
       :push(number) => stack.push(number)
       :read(_) => stack.push(value)
-      :apply(operator) => {
-        right = pop(edit stack)
-        left = pop(edit stack)
-        stack.push(calculate(left, operator, right))
-      }
+      :apply(operator) => stack.apply(operator)
       :jump(target) => position = target
-      :jump_if_zero(target) => if pop(edit stack) == 0 { position = target }
+      :jump_if_zero(target) => if stack.pop() == 0 { position = target }
       else => panic("a condition is an expression, and its locals have been filled in")
     }
   }
 
-  pop(edit stack)
+  stack.pop()
 }
-
-fn pop(edit stack: List<Int>) -> Int { stack.pop() else panic("compiled code pushes each operand") }

@@ -17,10 +17,10 @@ pub fn label(code: Code, access: Access<Site>) -> Label {
 
 // Returns the cells of a step's row in a trace. An access has the number that reports give it.
 pub fn row(code: Code, step: Step) -> List<Text> {
-  action = match code.instructions[step.site.position].operation {
-    :read(variable) => "reads {code.variables[variable].name} = {step.site.value}"
-    :await(index) =>
-      "reads {code.variables[code.conditions[index].variable].name} = {step.site.value}"
+  operation = code.instructions[step.site.position].operation
+  action = match operation {
+    :read(_) | :await(_) =>
+      "reads {code.variables[code.variable_read_by(operation)].name} = {step.site.value}"
     :write(variable) => "writes {code.variables[variable].name} = {step.site.value}"
     :lock(mutex) => "locks {code.mutexes[mutex]}"
     :unlock(mutex) => "unlocks {code.mutexes[mutex]}"

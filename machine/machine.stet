@@ -9,9 +9,10 @@ import bitset { BitSet }
 import ../checker/checker { Checker }
 import ../checker/conflict { Kind, Thread, Violation }
 import ../checker/recording { Recording }
-import ./arithmetic { Cause, calculate }
+import ./arithmetic { Cause }
 import ./code { Code, Instruction, Operation }
 import ./condition { Condition }
+import ./stack { Stack }
 import ./state { Need, SharedState }
 
 // The machine's note on an access: the value read or written, and where that happened in the
@@ -29,7 +30,7 @@ pub type Awaited = variable(name: Text) | mutex(name: Text, holder: Thread)
 
 pub data Wait { thread: Thread, line: Int, awaited: Awaited }
 
-type Core { position: Size, locals: List<Int>, stack: List<Int> = [] }
+type Core { position: Size, locals: List<Int>, stack: Stack = Stack.new() }
 
 pub type Machine {
   code: read Code,
@@ -158,19 +159,14 @@ pub fn Machine.step(edit self, thread: Thread) -> Step {
   var site = Site { value: 0, line, position: core.position }, violation: Violation<Site>? = none
   core.position += 1
   match operation {
-    :read(variable) => {
-      site.value = @state.memory[variable]
-      core.stack.push(site.value)
-      violation = @checker.read(thread, u64(variable), site)
-    }
-    :await(index) => {
-      variable = @code.conditions[index].variable
+    :read(_) | :await(_) => {
+      variable = @code.variable_read_by(operation)
       site.value = @state.memory[variable]
       core.stack.push(site.value)
       violation = @checker.read(thread, u64(variable), site)
     }
     :write(variable) => {
-      site.value = core.pop()
+      site.value = core.stack.pop()
       @state.set_value(variable, site.value)
       violation = @checker.write(thread, u64(variable), site)
     }
@@ -235,17 +231,14 @@ fn Machine.run_private_code(edit self, thread: Thread) fails Cause {
       :push(number) => core.stack.push(number)
       :load(local) => core.stack.push(core.locals[local])
       :store(local) => {
-        value = core.pop()
+        value = core.stack.pop()
         core.locals[local] = value
       }
-      :apply(operator) => {
-        right = core.pop()
-        left = core.pop()
-        core.stack.push(calculate(left, operator, right))
-      }
+      :apply(operator) => core.stack.apply(operator)
       :jump(target) => next = target
-      :jump_if_zero(target) => if core.pop() == 0 { next = target }
-      :test(index) => _ = @code.conditions[index].with_locals(core.locals).evaluate(core.pop())
+      :jump_if_zero(target) => if core.stack.pop() == 0 { next = target }
+      :test(index) =>
+        _ = @code.conditions[index].with_locals(core.locals).evaluate(core.stack.pop())
       :begin => @checker.begin(thread)
       :end => @checker.end(thread)
       :unlock(mutex) if @state.holders[mutex] != thread => fail :mutex_not_held
@@ -255,5 +248,3 @@ fn Machine.run_private_code(edit self, thread: Thread) fails Cause {
     core.position = next
   }
 }
-
-fn Core.pop(edit self) -> Int { @stack.pop() else panic("compiled code pushes each operand") }
