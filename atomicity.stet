@@ -58,7 +58,7 @@ pub type Program { code: Frozen<Code> }
 
 // README.md describes the language.
 pub fn compile(source: Str) -> Program fails SourceError {
-  Program { code: Frozen.of(compiler.compile(source)) }
+  Program { code: compiler.compile(source) }
 }
 
 // Runs the program once. A run with no violations says nothing about the steps that it didn't take,

@@ -46,7 +46,8 @@ type Compiler {
   local_count: Size = 0,
 }
 
-pub fn compile(source: Str) -> Code fails SourceError {
+// The code is frozen, so that a program and all of its runs share one copy.
+pub fn compile(source: Str) -> Frozen<Code> fails SourceError {
   var compiler = Compiler {}
 
   // `lines` knows LF and CR LF, but not a lone CR.
@@ -71,7 +72,7 @@ pub fn compile(source: Str) -> Code fails SourceError {
     fail SourceError { line: 1, message: "this program declares no thread" }
   }
 
-  take compiler.code
+  Frozen.of(take compiler.code)
 }
 
 fn Compiler.compile_line(edit self, edit input: Scanner) {

@@ -66,7 +66,7 @@ test "a program that's too deep or has too many threads is refused" {
   expect problem("thread {names}, more;end") == "line 1: there are over 65,536 threads"
 }
 
-type Reading = accepted(Code) | refused(SourceError)
+type Reading = accepted(Frozen<Code>) | refused(SourceError)
 
 fn reading(source: Str) -> Reading {
   code = compile(source) catch e { return :refused(e) }

@@ -33,7 +33,7 @@ fn plain_families(
 
 // Expects one run for each family, and returns how many there are.
 fn checked_count(lines: Str) -> Int {
-  code = Frozen.of(compile_lines(lines))
+  code = compile_lines(lines)
   var families = Families.new(code), found = List<List<Int>>(), seen = Set<List<Int>>()
   var plans = List<List<Move>>()
   loop {

@@ -5,7 +5,7 @@ import ./programs { draw }
 // Expects the schedules of all the interpreter's runs, in order, and returns how many there are.
 fn checked_count(seed: Int, max_noted: Size, batch_size: Size) -> Int {
   (program, max_steps) = (draw(seed, 1, 2, has_awaits: true), 6)
-  code = Frozen.of(compile(program.source))
+  code = compile(program.source)
   var frontier = Frontier { code, max_steps, max_noted, batch_size }, found = List<Schedule>()
   loop {
     schedule = frontier.schedule()

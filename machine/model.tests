@@ -100,7 +100,7 @@ fn checked_run(
   has_awaits: Bool = false,
 ) -> Run {
   program = draw(seed, 3, 3, has_awaits)
-  code = Frozen.of(compile(program.source))
+  code = compile(program.source)
   run = Runner.new(code, schedule, 50, kept_per_line).finish()
   expect_same_run(program, run, kept_per_line)
   run
@@ -173,7 +173,7 @@ fn checked_switches(seed: Int, has_awaits: Bool = false) -> Bool {
     thread: Thread(rng.below(3)),
   })
 
-  (code, schedule) = (Frozen.of(compile(program.source)), Schedule.switches(switches))
+  (code, schedule) = (compile(program.source), Schedule.switches(switches))
   run = Runner.new(code, schedule, max_steps).finish() catch refusal {
     expect not can_follow(program, switches, max_steps) and switches.has(refusal.switch)
     return false

@@ -1,7 +1,7 @@
 import ./samples { compile_lines, leaky_counter, sound_counter }
 
 fn run(lines: Str, schedule: Schedule, max_steps: Size = 1000) -> Run {
-  code = Frozen.of(compile_lines(lines))
+  code = compile_lines(lines)
   Runner.new(code, schedule, max_steps).finish()
 }
 

@@ -7,10 +7,10 @@ import ./model { expect_same_run }
 import ./outcomes { every_outcome, outcomes_in_order }
 import ./programs { draw }
 import ./runner { Ending, Switch }
-import ./samples { compile_lines, leaky_counter, sound_counter }
+import ./samples { compile_lines, leaky_counter, racy, sound_counter }
 
 fn verdict(lines: Str, limits: Limits = Limits {}, known_lines: [Int] = []) -> Verdict {
-  search(Frozen.of(compile_lines(lines)), limits, known_lines)
+  search(compile_lines(lines), limits, known_lines)
 }
 
 test "a lost update is found with a single switch" {
@@ -96,7 +96,7 @@ fn switch_count(run: Run) -> Int {
 fn checked_verdict(seed: Int, has_awaits: Bool = false) -> Verdict {
   (program, max_steps) = (draw(seed, 1, 2, has_awaits), 8)
   outcomes = every_outcome(Interpreter.new(program), max_steps)
-  code = Frozen.of(compile(program.source))
+  code = compile(program.source)
   found = search(code, Limits { max_runs: outcomes.size, max_steps })
   if found is :flagged(run) | :unfinished(run) {
     expect_same_run(program, run)
@@ -133,9 +133,6 @@ test "the drawn programs get each kind of verdict, and some need several switche
   }
 }
 
-// There are six schedules, and four of them lose an increment on line 4.
-const racy = "shared x = 0;thread a, b;atomic s;x = x + 1;end;end"
-
 test "a run that's passed over counts toward the limit on runs" {
   expect verdict(racy, Limits { max_runs: 5 }) is :flagged(_)
   expect verdict(racy, Limits { max_runs: 5 }, [4]) == :gave_up
@@ -155,7 +152,7 @@ test "a run that's passed over is still shown if it crashes, even on the known l
 fn checked_hunt(seed: Int, has_awaits: Bool) -> List<Verdict> {
   (program, max_steps) = (draw(seed, 2, 2, has_awaits), 7)
   outcomes = every_outcome(Interpreter.new(program), max_steps)
-  code = Frozen.of(compile(program.source))
+  code = compile(program.source)
   var known_lines: List<Int> = [0], verdicts = List<Verdict>()
   loop {
     found = search(code, Limits { max_runs: outcomes.size, max_steps }, known_lines)
@@ -199,7 +196,7 @@ test "plenty of the drawn programs have a second bug, and their last search ends
 fn checked_choice(seed: Int) -> Bool {
   (program, max_steps) = (draw(seed, 1, 2, has_awaits: true), 5)
   outcomes = outcomes_in_order(program, max_steps)
-  code = Frozen.of(compile(program.source))
+  code = compile(program.source)
   var has_looked_past = false
   for known_lines in [List<Int>(), outcomes.flat_map(it => it.lines)] {
     for max_runs in [1, 2, 5, 20, outcomes.size] {

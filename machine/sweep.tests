@@ -5,10 +5,10 @@ import ./kinship { Taken, family_of, taken_in }
 import ./model { expect_same_run }
 import ./programs { draw }
 import ./runner { Ending }
-import ./samples { compile_lines, leaky_counter, sound_counter }
+import ./samples { compile_lines, leaky_counter, racy, sound_counter }
 
 fn verdict(lines: Str, limits: Limits = Limits {}, known_lines: [Int] = []) -> SweepVerdict {
-  sweep(Frozen.of(compile_lines(lines)), limits, known_lines)
+  sweep(compile_lines(lines), limits, known_lines)
 }
 
 test "a lost update is flagged, and the mended program is cleared" {
@@ -46,9 +46,6 @@ test "a step that overtakes may itself be past the limit on steps" {
   expect verdict(lines, Limits { max_steps: 1 }) is :unfinished(_, false)
   expect verdict(lines, Limits { max_steps: 2 }) is :unfinished(_, true)
 }
-
-// There are four families, and two of them lose an increment on line 4.
-const racy = "shared x = 0;thread a, b;atomic s;x = x + 1;end;end"
 
 test "a family that's passed over counts toward the limit on runs" {
   expect verdict(racy, Limits { max_runs: 3 }) is :flagged(_)
@@ -99,7 +96,7 @@ fn checked_verdict(seed: Int, has_awaits: Bool) -> SweepVerdict {
   (program, max_steps) = (draw(seed, 1, 2, has_awaits), 8)
   outcomes = every_outcome(Interpreter.new(program), max_steps, [])
   count = Set.of(outcomes.map(it => it.family)).size
-  code = Frozen.of(compile(program.source))
+  code = compile(program.source)
   found = sweep(code, Limits { max_runs: count, max_steps })
   expect sweep(code, Limits { max_steps }) == found
   if found is :flagged(run) | :unfinished(run, _) {
@@ -156,7 +153,7 @@ fn family_runs(code: Frozen<Code>, limits: Limits) -> (List<Run>, Bool) {
 // Expects the verdicts that its families' runs call for, and returns them.
 fn checked_hunt(seed: Int, has_awaits: Bool) -> List<SweepVerdict> {
   (program, limits) = (draw(seed, 2, 2, has_awaits), Limits { max_runs: 40, max_steps: 30 })
-  code = Frozen.of(compile(program.source))
+  code = compile(program.source)
   (runs, has_more) = family_runs(code, limits)
   var known_lines: List<Int> = [0], verdicts = List<SweepVerdict>()
   for run in runs {

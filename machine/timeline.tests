@@ -5,7 +5,7 @@ import ./runner { Schedule }
 import ./samples { compile_lines }
 
 fn timeline_of(lines: Str) -> Timeline {
-  (code, schedule) = (Frozen.of(compile_lines(lines)), Schedule.switches([]))
+  (code, schedule) = (compile_lines(lines), Schedule.switches([]))
   var runner = Runner.new(code, schedule, 100)
   Timeline.of(edit runner)
 }
@@ -82,7 +82,7 @@ test "every event of a drawn run has the right past, however many threads there 
     lines.add(";thread t{thread};{a} = {b} + 1;{last};end")
   }
 
-  (code, schedule) = (Frozen.of(compile_lines(lines)), Schedule.random(seed))
+  (code, schedule) = (compile_lines(lines), Schedule.random(seed))
   var runner = Runner.new(code, schedule, 1000)
   timeline = Timeline.of(edit runner)
   pasts = Pasts.of(timeline)
