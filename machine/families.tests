@@ -3,10 +3,11 @@
 import random
 
 import ../checker/conflict { Thread }
-import ./kinship { Taken, family_of, taken_in }
+import ./kinship { family_of }
 import ./listing
 import ./machine { Machine }
 import ./plan { Move, expect_way_back }
+import ./rows { Row, row_of, rows_of }
 import ./samples { compile_lines }
 
 // Returns every family that the machine can go on to. Two schedules of one family leave it in the
@@ -14,7 +15,7 @@ import ./samples { compile_lines }
 fn plain_families(
   code: Code,
   machine: Machine,
-  schedule: [Taken],
+  schedule: [Row],
   edit seen: Set<List<Int>>,
 ) -> List<List<Int>> {
   family = family_of(schedule)
@@ -24,8 +25,8 @@ fn plain_families(
   var found = List<List<Int>>()
   for thread in machine.ready().list() {
     var next = copy machine
-    taken = taken_in(listing.row(code, next.step(Thread(thread))).join(" "))
-    found.append(plain_families(code, next, schedule + [taken], edit seen))
+    row = row_of(listing.row(code, next.step(Thread(thread))).join(" "))
+    found.append(plain_families(code, next, schedule + [row], edit seen))
   }
 
   found
@@ -40,7 +41,7 @@ fn checked_count(lines: Str) -> Int {
     schedule = families.schedule()
     var runner = Runner.new(code, schedule, 1000)
     timeline = Timeline.of(edit runner)
-    found.push(family_of(runner.finish().trace().lines().map(row => taken_in(row))))
+    found.push(family_of(rows_of(runner.finish().trace())))
     expect_way_back(families.plan, timeline, edit plans)
     if not families.advance(timeline) { break }
   }

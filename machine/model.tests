@@ -9,6 +9,7 @@ import ./compiler { compile }
 import ./interpreter { Interpreter }
 import ./machine { Site }
 import ./programs { Drawn, draw }
+import ./rows { Row, rows_of, unpadded }
 import ./runner { Ending, Run, Runner, Schedule, Switch }
 import ./tally { KeptPerLine, LineCount }
 
@@ -17,20 +18,18 @@ fn plainly(access: Access<Site>) -> Access<(Int, Int)> {
   Access { number, section, address, thread, kind, note: (note.line, note.value) }
 }
 
-fn rows_of(text: Str) -> List<Text> { text.lines().map(row => row.words().list().join(" ")) }
-
 // Expects each report to list its cycle's accesses in order, with what the trace says of them.
-fn expect_same_reports(run: Run, rows: [Text]) {
+fn expect_same_reports(run: Run, rows: [Row]) {
   expect run.reports().size == run.violations.size
   for at, report in run.reports() {
     edges = run.violations[at].edges
     numbers = Set.of(edges.flat_map(edge => [edge.earlier.number, edge.later.number])).keys()
     traced = numbers.sorted().map(number => {
-      row = rows.first_where(it => it.starts_with("#{number} ")) else panic("it's in the trace")
-      row.trim_suffix(" <- closes a cycle").replace(" line", " on line")
+      row = rows.first_where(it => it.access == number) else panic("it's in the trace")
+      row.text.trim_suffix(" <- closes a cycle").replace(" line", " on line")
     })
 
-    listed = rows_of(report).filter(row => row.starts_with("#"))
+    listed = report.lines().map(row => unpadded(row)).filter(row => row.starts_with("#"))
     expect listed.map(row => row.replace(" lone access", "")) == traced
   }
 }
@@ -68,7 +67,7 @@ pub fn expect_same_run(program: Drawn, run: Run, kept_per_line: Int = 100) {
   expect rows.size == run.steps
 
   for at, row in rows {
-    thread = Int(row[(row.find('t') else panic("each row names its thread")) + 1] - '0')
+    thread = row.thread
     expect plain.ready().has(thread)
     if run.schedule is :switches(switches) {
       expect thread == (switches.first_where(it => it.step == at + 1)?.thread else plain.ready()[0])
@@ -80,7 +79,7 @@ pub fn expect_same_run(program: Drawn, run: Run, kept_per_line: Int = 100) {
       expected.add(" <- closes a cycle")
     }
 
-    expect row == expected
+    expect row.text == expected
   }
 
   expect_same_violations(run, cuts, kept_per_line)
@@ -119,8 +118,7 @@ test "drawn awaits are often passed, often wait for good, and sometimes crash" {
     run = checked_run(seed, :random(seed), has_awaits: true)
     source = draw(seed, 3, 3, has_awaits: true).source
     is_await = source.lines().map(line => line.starts_with("await"))
-    lines = rows_of(run.trace()).filter_map(row => row.cut_last(' ').1?.to_int())
-    passed += Int(lines.any(line => is_await[line - 1]))
+    passed += Int(rows_of(run.trace()).any(row => is_await[row.line - 1]))
     stuck += Int(run.waits.any(wait => wait.awaited is :variable(_)))
     crashed += Int(run.crashes.any(crash => is_await[crash.line - 1]))
   }

@@ -1,9 +1,10 @@
 import ../checker/model as plain_checker { has_serial_order }
 import ./compiler { compile }
 import ./interpreter { Interpreter }
-import ./kinship { Taken, family_of, taken_in }
+import ./kinship { family_of }
 import ./model { expect_same_run }
 import ./programs { draw }
+import ./rows { Row, row_of }
 import ./runner { Ending }
 import ./samples { compile_lines, leaky_counter, racy, sound_counter }
 
@@ -71,7 +72,7 @@ test "a run that's cut short stops a sweep, unless it has a new violation to fla
 // How one run of the interpreter went.
 data Outcome { family: List<Int>, is_flagged: Bool, is_finished: Bool, is_cut_short: Bool }
 
-fn every_outcome(plain: Interpreter, steps_left: Int, schedule: [Taken]) -> List<Outcome> {
+fn every_outcome(plain: Interpreter, steps_left: Int, schedule: [Row]) -> List<Outcome> {
   ready = plain.ready()
   if ready.is_empty() or steps_left == 0 {
     return [
@@ -86,7 +87,7 @@ fn every_outcome(plain: Interpreter, steps_left: Int, schedule: [Taken]) -> List
 
   ready.flat_map(thread => {
     var next = copy plain
-    taken = taken_in(next.step(thread))
+    taken = row_of(next.step(thread))
     every_outcome(next, steps_left - 1, schedule + [taken])
   })
 }
