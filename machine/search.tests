@@ -1,10 +1,8 @@
-import ../checker/conflict { Thread }
 import ./arithmetic { Cause }
 import ./compiler { compile }
-import ./interpreter { Interpreter }
-import ./machine { Machine }
 import ./model { expect_same_run }
 import ./outcomes { every_outcome, outcomes_in_order }
+import ./pieces { Piece, program_of }
 import ./programs { draw }
 import ./runner { Ending, Switch }
 import ./samples { compile_lines, leaky_counter, racy, sound_counter }
@@ -49,41 +47,14 @@ test "a crash under just one schedule doesn't clear the program, and doesn't hid
   expect verdict("shared x = 1;{threads};thread c;atomic s;x = x;end;end") is :flagged(_)
 }
 
-// Tries each thread at each step, and returns how many runs there are and whether any is flagged.
-fn every_run(machine: Machine) -> (Int, Bool) {
-  var count = 0, is_flagged = false
-  for thread in 0..machine.thread_count() {
-    if not machine.can_step(Thread(thread)) { continue }
-    var next = copy machine
-    step = next.step(Thread(thread))
-    (more, is_flagged_later) = every_run(next)
-    count += more
-    is_flagged = is_flagged or is_flagged_later or step.violation is not none
-  }
-
-  (max(count, 1), is_flagged)
-}
-
-table Piece | lines: Str {
-  plain     | "x = y"
-  copying   | "atomic s;y = x;end"
-  guarded   | "lock m;atomic s;x = x + 1;end;unlock m"
-  choosing  | "atomic s;if x == 0;y = 1;end;end"
-  looping   | "local n = 0;while n < 1;n = n + y + 1;end"
-}
-
 test "the search agrees with trying each thread at each step" {
   set_time_limit(120s)
-  threads = [each(Piece.all), each(Piece.all), each(Piece.plain, :guarded)]
-  var lines = "shared x = 0;shared y = 0;mutex m"
-  for at, piece in threads { lines.add(";thread t{at};{piece.lines};end") }
-
-  code = compile_lines(lines)
-  (count, is_flagged) = every_run(Machine.new(code))
-  if is_flagged {
-    expect verdict(lines) is :flagged(_)
+  program = program_of([each(Piece.all), each(Piece.all), each(Piece.plain, :guarded)])
+  outcomes = every_outcome(program, Int.max_value())
+  if outcomes.any(it => not it.lines.is_empty()) {
+    expect verdict(program.source) is :flagged(_)
   } else {
-    expect verdict(lines) == :serializable(count)
+    expect verdict(program.source) == :serializable(outcomes.size)
   }
 }
 
@@ -95,7 +66,7 @@ fn switch_count(run: Run) -> Int {
 // Searches a drawn program, and expects the verdict that all of the interpreter's runs call for.
 fn checked_verdict(seed: Int, has_awaits: Bool = false) -> Verdict {
   (program, max_steps) = (draw(seed, 1, 2, has_awaits), 8)
-  outcomes = every_outcome(Interpreter.new(program), max_steps)
+  outcomes = every_outcome(program, max_steps)
   code = compile(program.source)
   found = search(code, Limits { max_runs: outcomes.size, max_steps })
   if found is :flagged(run) | :unfinished(run) {
@@ -151,7 +122,7 @@ test "a run that's passed over is still shown if it crashes, even on the known l
 // ones. Expects the verdicts that all of the interpreter's runs call for, and returns them.
 fn checked_hunt(seed: Int, has_awaits: Bool) -> List<Verdict> {
   (program, max_steps) = (draw(seed, 2, 2, has_awaits), 7)
-  outcomes = every_outcome(Interpreter.new(program), max_steps)
+  outcomes = every_outcome(program, max_steps)
   code = compile(program.source)
   var known_lines: List<Int> = [0], verdicts = List<Verdict>()
   loop {

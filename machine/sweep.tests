@@ -1,10 +1,9 @@
-import ../checker/model as plain_checker { has_serial_order }
 import ./compiler { compile }
-import ./interpreter { Interpreter }
 import ./kinship { family_of }
 import ./model { expect_same_run }
+import ./outcomes { every_outcome }
 import ./programs { draw }
-import ./rows { Row, row_of }
+import ./rows { row_of }
 import ./runner { Ending }
 import ./samples { compile_lines, leaky_counter, racy, sound_counter }
 
@@ -69,34 +68,11 @@ test "a run that's cut short stops a sweep, unless it has a new violation to fla
   expect verdict(lines, limits, [8]) == :unfinished(run, false)
 }
 
-// How one run of the interpreter went.
-data Outcome { family: List<Int>, is_flagged: Bool, is_finished: Bool, is_cut_short: Bool }
-
-fn every_outcome(plain: Interpreter, steps_left: Int, schedule: [Row]) -> List<Outcome> {
-  ready = plain.ready()
-  if ready.is_empty() or steps_left == 0 {
-    return [
-      Outcome {
-        family: family_of(schedule),
-        is_flagged: not has_serial_order(plain.accesses, []),
-        is_finished: plain.ending() == :finished,
-        is_cut_short: not ready.is_empty(),
-      },
-    ]
-  }
-
-  ready.flat_map(thread => {
-    var next = copy plain
-    taken = row_of(next.step(thread))
-    every_outcome(next, steps_left - 1, schedule + [taken])
-  })
-}
-
 // Sweeps a drawn program, and expects the verdict that all of the interpreter's runs call for.
 fn checked_verdict(seed: Int, has_awaits: Bool) -> SweepVerdict {
   (program, max_steps) = (draw(seed, 1, 2, has_awaits), 8)
-  outcomes = every_outcome(Interpreter.new(program), max_steps, [])
-  count = Set.of(outcomes.map(it => it.family)).size
+  outcomes = every_outcome(program, max_steps)
+  count = Set.of(outcomes.map(it => family_of(it.rows.map(row => row_of(row))))).size
   code = compile(program.source)
   found = sweep(code, Limits { max_runs: count, max_steps })
   expect sweep(code, Limits { max_steps }) == found
@@ -110,9 +86,9 @@ fn checked_verdict(seed: Int, has_awaits: Bool) -> SweepVerdict {
   if outcomes.any(it => it.is_cut_short) {
     // It stops at a run that's cut short, which may come before any that has a violation.
     expect found is :flagged(_) or (found is :unfinished(run, false) and run.ending != :finished)
-  } else if outcomes.any(it => it.is_flagged) {
+  } else if outcomes.any(it => not it.lines.is_empty()) {
     expect found is :flagged(_)
-  } else if outcomes.any(it => not it.is_finished) {
+  } else if outcomes.any(it => it.ending != :finished) {
     expect found is :unfinished(run, true) and run.ending != :finished
     expect one_short is :unfinished(_, false) | :gave_up
   } else {
