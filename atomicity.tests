@@ -128,24 +128,19 @@ const counter = """
   end
   """
 
-fn flagged_run(source: Str) -> Run {
-  :flagged(run) = compile(source).search() else panic("a racy program wasn't flagged")
-  run
-}
-
 test "a racy program is flagged in the same words, whichever line ends it has" {
   ends = each(["\n"], ["\r\n"], ["\r"], ["\n", "\r\n", "\r"])
   var source = ""
   for at, line in counter.lines() { source.add("{line}{ends[at % ends.size]}") }
 
-  (run, usual) = (flagged_run(source), flagged_run(counter))
+  (run, usual) = (flagged_by_search(source), flagged_by_search(counter))
   expect run.schedule == :switches([Switch { step: 2, thread: 1 }])
   expect run.violation_count == 1 and run.line_counts == [LineCount { line: 5, count: 1 }]
   expect run.reports() == usual.reports() and run.trace() == usual.trace()
 }
 
 test "a lone CR ends a comment" {
-  run = flagged_run(counter.replace("c = c + 1", "# add one\rc = c + 1"))
+  run = flagged_by_search(counter.replace("c = c + 1", "# add one\rc = c + 1"))
   expect run.line_counts == [LineCount { line: 6, count: 1 }]
 }
 
@@ -312,7 +307,7 @@ test "forty threads that never interfere have one family" {
   expect compile(lines.replace(";", "\n")).sweep() == :serializable(1)
 }
 
-const late = """
+const buried_bug = """
   shared x = 0
   shared y = 0
   shared p = 0
@@ -342,7 +337,7 @@ const late = """
   """
 
 test "a sweep finds a bug behind thousands of steps that don't matter, and it can be repeated" {
-  program = compile(late)
+  program = compile(buried_bug)
   :flagged(run) = program.sweep() else panic("y can change between its two reads")
   expect run.violation_count == 1 and run.reports()[0].starts_with("b's twice did not")
 
@@ -350,7 +345,7 @@ test "a sweep finds a bug behind thousands of steps that don't matter, and it ca
   expect again.reports() == run.reports() and again.trace() == run.trace()
   expect program.sweep() == :flagged(run)
 
-  unmarked = late.replace("atomic twice\n", "").replace("y + y\n    end", "y + y")
+  unmarked = buried_bug.replace("atomic twice\n", "").replace("y + y\n    end", "y + y")
   expect compile(unmarked).sweep() == :serializable(5)
 }
 
@@ -474,34 +469,7 @@ const chain = """
   end
   """
 
-const noisy_hits = """
-  shared hits = 0
-  shared x = 0
-  thread a, b
-    local i = 0
-    while i < 300
-      atomic hit
-        local h = hits
-        local j = 0
-        while j < 1
-          j = j + 1
-        end
-        hits = h + 1
-      end
-      i = i + 1
-    end
-    atomic last
-      local v = x
-      local k = 0
-      while k < 1
-        k = k + 1
-      end
-      x = v + 1
-    end
-  end
-  """
-
-fn searched_past(source: Str, known_lines: [Int], limits: Limits = Limits {}) -> Run {
+fn flagged_by_search(source: Str, known_lines: [Int] = [], limits: Limits = Limits {}) -> Run {
   :flagged(run) = compile(source).search(limits, known_lines) else panic("it wasn't flagged")
   run
 }
@@ -511,24 +479,24 @@ fn violation_lines(run: Run) -> List<Int> {
 }
 
 test "known lines that a search's first violation isn't on change nothing" {
-  run = searched_past(shop, each([], [14, 0, -3, 999], [Int.min_value(), Int.max_value()]))
+  run = flagged_by_search(shop, each([], [14, 0, -3, 999], [Int.min_value(), Int.max_value()]))
   expect run.schedule == :switches([Switch { step: 2, thread: 1 }]) and violation_lines(run) == [6]
   expect compile(shop).search() == :flagged(run)
 }
 
 test "a search looks past a known line to the next bug" {
-  run = searched_past(shop, each([6], [999, 6, 6]))
+  run = flagged_by_search(shop, each([6], [999, 6, 6]))
   expect run.schedule == :switches([Switch { step: 6, thread: 1 }])
   expect run.steps == 16 and violation_lines(run) == [14]
 }
 
 test "a violation is only known by the line that closes its cycle" {
-  run = searched_past(chain, [6])
+  run = flagged_by_search(chain, [6])
   expect run.schedule is :switches([_, _]) and violation_lines(run) == [13]
 }
 
 test "a search finds a bug that needs a known one first, and its run shows both" {
-  run = searched_past(chain, [13, 6])
+  run = flagged_by_search(chain, [13, 6])
   expect run.schedule == :switches([
     Switch { step: 2, thread: 1 },
     Switch { step: 6, thread: 1 },
@@ -542,10 +510,10 @@ test "a search finds a bug that needs a known one first, and its run shows both"
 }
 
 test "hundreds of known violations don't hide a new one from a search" {
-  run = searched_past(noisy_hits, [12], each(Limits {}, Limits { max_runs: 1 }))
+  run = flagged_by_search(noisy, [12], each(Limits {}, Limits { max_runs: 1 }))
   expect run.schedule == :switches([]) and run.steps == 2406
   expect run.line_counts == [LineCount { line: 12, count: 300 }, LineCount { line: 22, count: 1 }]
-  expect run.reports().size == 101 and run.reports()[100].starts_with("b's last did not")
+  expect run.reports().size == 101 and run.reports()[100].starts_with("b's late did not")
 }
 
 test "a search clears a mended program, whatever lines are known" {
@@ -560,28 +528,28 @@ test "a search shows a deadlock on known lines" {
 }
 
 test "a search doesn't clear a program whose violations are all known" {
-  expect searched_past(shop, [6, 14]) == flagged_run(shop)
+  expect flagged_by_search(shop, [6, 14]) == flagged_by_search(shop)
 }
 
-fn swept_past(source: Str, known_lines: [Int]) -> Run {
+fn flagged_by_sweep(source: Str, known_lines: [Int] = []) -> Run {
   :flagged(run) = compile(source).sweep(known_lines: known_lines) else panic("it wasn't flagged")
   run
 }
 
 test "a sweep looks past either of two bugs to the other" {
-  expect violation_lines(swept_past(shop, each([6], [999, 6, 6]))).has(14)
-  expect violation_lines(swept_past(shop, [14])).has(6)
+  expect violation_lines(flagged_by_sweep(shop, each([6], [999, 6, 6]))).has(14)
+  expect violation_lines(flagged_by_sweep(shop, [14])).has(6)
 }
 
 test "a sweep finds a bug that needs a known one first, and its run shows both" {
-  run = swept_past(chain, [13, 6])
+  run = flagged_by_sweep(chain, [13, 6])
   expect violation_lines(run) is [_, 18] and run.reports().size == 2
   expect compile(chain).run(run.schedule, run.steps) == run
 }
 
 test "hundreds of known violations don't hide a new one from a sweep" {
-  expect compile(noisy_hits).sweep(Limits { max_runs: 1 }, [12])
-    == :flagged(compile(noisy_hits).run(:switches([])))
+  expect compile(noisy).sweep(Limits { max_runs: 1 }, [12])
+    == :flagged(compile(noisy).run(:switches([])))
 }
 
 test "a sweep clears a mended program, whatever lines are known" {
@@ -596,20 +564,19 @@ test "a sweep shows a deadlock on known lines, and has tried every family" {
 }
 
 test "a sweep doesn't clear a program whose violations are all known" {
-  expect swept_past(shop, [6, 14]) == swept_past(shop, [])
+  expect flagged_by_sweep(shop, [6, 14]) == flagged_by_sweep(shop)
 }
 
 test "a sweep goes by its one run of a family, though another would close on a new line" {
   // Once both threads have read, the later write closes the cycle, and the writes don't interfere.
-  skew = "shared x = 0;shared y = 0;thread a;atomic s;y = x;end;end;thread b;atomic s;x = y;end;end".replace(
-    ";",
-    "\n",
-  )
+  lines =
+    "shared x = 0;shared y = 0;thread a;atomic s;y = x;end;end;thread b;atomic s;x = y;end;end"
+  skew = lines.replace(";", "\n")
 
-  run = swept_past(skew, [])
+  run = flagged_by_sweep(skew)
   known_lines = violation_lines(run)
-  expect swept_past(skew, known_lines) == run
-  expect (known_lines + violation_lines(searched_past(skew, known_lines))).sorted() == [5, 10]
+  expect flagged_by_sweep(skew, known_lines) == run
+  expect (known_lines + violation_lines(flagged_by_search(skew, known_lines))).sorted() == [5, 10]
 }
 
 // It never ends, and divides by zero if server reads x between admin's two writes.
@@ -692,7 +659,7 @@ test "a sweep stops at a run that's out of steps, though another would crash or 
 
 test "a new violation comes ahead of an earlier crash, and a known one doesn't" {
   audited = "{server}\n{audit}"
-  flagged = searched_past(audited, [], brief)
+  flagged = flagged_by_search(audited, limits: brief)
   expect flagged.schedule
     == :switches([Switch { step: 1, thread: 2 }, Switch { step: 2, thread: 0 }])
   expect violation_lines(flagged) == [13]
