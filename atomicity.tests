@@ -1,187 +1,7 @@
-const stale_check = """
-  shared stock = 1
-  mutex shelf
-  thread clerk
-    atomic sell
-      lock shelf
-      local seen = stock
-      unlock shelf
-      lock shelf
-      stock = seen - 1
-      unlock shelf
-    end
-  end
-  thread driver
-    lock shelf
-    stock = 9
-    unlock shelf
-  end
-  """
-
-test "a report and its trace show the interleaving, under the same numbers" {
-  run = compile(stale_check).run(:switches([Switch { step: 4, thread: 1 }]))
-  expect run.reports().join("") == """
-    clerk's sell did not act as one step:
-      #1  clerk   sell         reads stock   = 1 on line 6
-      #2  driver  lone access  writes stock  = 9 on line 15
-      #3  clerk   sell         writes stock  = 0 on line 9
-    No serial order keeps all of these conflicts:
-      clerk's sell precedes driver's lone access, as #1 reads stock before #2 writes it
-      driver's lone access precedes clerk's sell, as #2 writes stock before #3 writes it
-    """
-
-  expect run.trace() == """
-        clerk   sell  locks shelf       line 5
-    #1  clerk   sell  reads stock = 1   line 6
-        clerk   sell  unlocks shelf     line 7
-        driver        locks shelf       line 14
-    #2  driver        writes stock = 9  line 15
-        driver        unlocks shelf     line 16
-        clerk   sell  locks shelf       line 8
-    #3  clerk   sell  writes stock = 0  line 9   <- closes a cycle
-        clerk   sell  unlocks shelf     line 10
-    """
+import ./test/programs { compile_lines }
+import ./tests/samples {
+  flagged_by_search, flagged_by_sweep, handoff, noisy, pulse, stuck, violation_lines,
 }
-
-test "a violation's accesses have their lines and values" {
-  run = compile(stale_check).run(:switches([Switch { step: 4, thread: 1 }]))
-  notes = run.violations[0].edges.map(edge => edge.later.note)
-  expect notes.map(site => (site.line, site.value)) == [(15, 9), (9, 0)]
-}
-
-test "the trace of a run that was cut short stops where it did" {
-  run = compile("thread a\nwhile 1\nend\nend").run(:random(0), max_steps: 2)
-  expect run.ending == :out_of_steps
-    and run.trace().lines().map(line => line.words().list().join(" "))
-      == ["a loops line 3", "a loops line 3"]
-}
-
-test "a flagged run of a program that never ends is repeated by its schedule and steps" {
-  program = compile("shared x = 0\nthread a, b\nwhile 1\natomic s\nx = x + 1\nend\nend\nend")
-  :flagged(run) = program.search() else panic("an increment can be lost")
-  expect run.ending == :out_of_steps and program.run(run.schedule, run.steps) == run
-}
-
-// The update of c on line 12 is lost 300 times, and then that of d on line 22 is lost once.
-const noisy = """
-  shared c = 0
-  shared d = 0
-  thread a, b
-    local i = 0
-    while i < 300
-      atomic bump
-        local seen = c
-        local wait = 1
-        while wait
-          wait = 0
-        end
-        c = seen + 1
-      end
-      i = i + 1
-    end
-    atomic late
-      local seen = d
-      local wait = 1
-      while wait
-        wait = 0
-      end
-      d = seen + 1
-    end
-  end
-  """
-
-fn closers(run: Run) -> List<Int> { run.violations.map(it => it.closing_access().number) }
-
-test "a noisy bug is counted in full, and doesn't crowd out a rare one" {
-  run = compile(noisy).run(:switches([]))
-  expect (run.ending, run.steps, run.values["c"], run.values["d"]) == (:finished, 2406, 300, 1)
-  expect run.violation_count == 301
-  expect run.line_counts == [LineCount { line: 12, count: 300 }, LineCount { line: 22, count: 1 }]
-  expect closers(run) == List.filled_by(100, at => 4 * (at + 1)) + [1204]
-  expect run.reports().size == 101 and run.reports()[100].starts_with("b's late did not")
-  expect run.trace().count("<- closes a cycle") == 301
-  expect compile(noisy).search() == :flagged(run)
-}
-
-test "keeping another number for each line changes nothing else" {
-  kept_per_line = each(1, 299, 300, Int.max_value())
-  usual = compile(noisy).run(:switches([]))
-  run = compile(noisy).run(:switches([]), kept_per_line: kept_per_line)
-  expect closers(run) == List.filled_by(min(kept_per_line, 300), at => 4 * (at + 1)) + [1204]
-  expect run.reports().size == run.violations.size
-  expect (run.violation_count, run.line_counts) == (usual.violation_count, usual.line_counts)
-  expect (run.steps, run.ending, run.values) == (usual.steps, usual.ending, usual.values)
-  expect run.trace() == usual.trace()
-}
-
-test "a run can't be asked to keep nothing" {
-  expect KeptPerLine.of(each(0, -1, Int.min_value())) is none
-}
-
-const counter = """
-  # a counter
-  shared c = 0
-  thread a, b
-    atomic bump
-      c = c + 1
-    end
-  end
-  """
-
-test "a racy program is flagged in the same words, whichever line ends it has" {
-  ends = each(["\n"], ["\r\n"], ["\r"], ["\n", "\r\n", "\r"])
-  var source = ""
-  for at, line in counter.lines() { source.add("{line}{ends[at % ends.size]}") }
-
-  (run, usual) = (flagged_by_search(source), flagged_by_search(counter))
-  expect run.schedule == :switches([Switch { step: 2, thread: 1 }])
-  expect run.violation_count == 1 and run.line_counts == [LineCount { line: 5, count: 1 }]
-  expect run.reports() == usual.reports() and run.trace() == usual.trace()
-}
-
-test "a lone CR ends a comment" {
-  run = flagged_by_search(counter.replace("c = c + 1", "# add one\rc = c + 1"))
-  expect run.line_counts == [LineCount { line: 6, count: 1 }]
-}
-
-test "an error's line counts each CR, CR LF and LF once" {
-  expect compile("shared x = 0\r\r\n\nshared x = 1") fails SourceError {
-    line: 4,
-    message: "`x` is already declared",
-  }
-}
-
-test "a text with no thread is refused, so that one which failed to load isn't cleared" {
-  source = each("", "\u{feff}", "# one\n\n# two\n", "shared x = 0", "\n\nmutex m\n# thread a")
-  expect compile(source) fails SourceError { line: 1, message: "this program declares no thread" }
-}
-
-test "a thread with nothing in it is allowed" {
-  expect compile("thread a\nend").search() == :serializable(1)
-}
-
-test "a caller's own accesses can be checked and explained" {
-  var watcher = Checker<Int>.new(2)
-  watcher.begin(0)
-  expect watcher.read(0, 0x10, 0) is none and watcher.write(1, 0x10, 0) is none
-  violation = watcher.write(0, 0x10, 0) else panic("the update was lost")
-  expect explain(violation, access => Label.of(access)).starts_with("thread 0's section 1 did not")
-}
-
-const handoff = """
-  shared ready = 0
-  shared data = 0
-  thread taker
-    atomic take
-      await ready == 1
-      local v = data
-    end
-  end
-  thread giver
-    data = 7
-    ready = 1
-  end
-  """
 
 test "an await is one read, which waits until its condition is true" {
   program = compile(handoff.replace("ready == 1", each("ready == 1", "ready > 0 and ready < 2")))
@@ -200,21 +20,6 @@ test "an await is one read, which waits until its condition is true" {
   expect program.run(:switches([switch])) fails BadSwitch { switch }
 }
 
-const stuck = """
-  shared go = 0
-  mutex m
-  thread a
-    lock m
-    await go
-    unlock m
-  end
-  thread b
-    lock m
-    go = 1
-    unlock m
-  end
-  """
-
 test "a thread keeps its mutex while it awaits, and the deadlock lists both threads" {
   run = compile(stuck).run(:switches([]))
   expect (run.ending, run.steps) == (:deadlocked, 1)
@@ -225,17 +30,6 @@ test "a thread keeps its mutex while it awaits, and the deadlock lists both thre
   expect run.wait_reports()
     == ["a, on line 5, awaits go", "b, on line 9, waits for m, which a holds"]
 }
-
-const pulse = """
-  shared f = 0
-  thread a
-    await f
-  end
-  thread b
-    f = 1
-    f = 0
-  end
-  """
 
 test "a thread goes on waiting if its condition turns false again before it steps" {
   missed = compile(pulse).run(:switches([]))
@@ -469,15 +263,6 @@ const chain = """
   end
   """
 
-fn flagged_by_search(source: Str, known_lines: [Int] = [], limits: Limits = Limits {}) -> Run {
-  :flagged(run) = compile(source).search(limits, known_lines) else panic("it wasn't flagged")
-  run
-}
-
-fn violation_lines(run: Run) -> List<Int> {
-  run.violations.map(it => it.closing_access().note.line)
-}
-
 test "known lines that a search's first violation isn't on change nothing" {
   run = flagged_by_search(shop, each([], [14, 0, -3, 999], [Int.min_value(), Int.max_value()]))
   expect run.schedule == :switches([Switch { step: 2, thread: 1 }]) and violation_lines(run) == [6]
@@ -529,11 +314,6 @@ test "a search shows a deadlock on known lines" {
 
 test "a search doesn't clear a program whose violations are all known" {
   expect flagged_by_search(shop, [6, 14]) == flagged_by_search(shop)
-}
-
-fn flagged_by_sweep(source: Str, known_lines: [Int] = []) -> Run {
-  :flagged(run) = compile(source).sweep(known_lines: known_lines) else panic("it wasn't flagged")
-  run
 }
 
 test "a sweep looks past either of two bugs to the other" {
@@ -669,8 +449,6 @@ test "a new violation comes ahead of an earlier crash, and a known one doesn't" 
   expect (crashed.ending, crashed.steps) == (:crashed, 7)
 }
 
-fn compile_lines(lines: Str) -> Program { compile(lines.replace(";", "\n")) }
-
 // The run that a search and a sweep both show, when the sweep has tried every family.
 fn run_shown_by_both(lines: Str, limits: Limits = Limits {}) -> Run {
   program = compile_lines(lines)
@@ -717,42 +495,4 @@ test "an await reads its variable even if its condition doesn't need it" {
       #3  a  s            writes x  = 2 on line 5
     No serial order
     """)
-}
-
-test "a switch that's refused says which step and thread it was for" {
-  program = compile_lines("shared x = 0;thread a, b, c;x = 1;end")
-  _ = program.run(:switches([Switch { step: 2, thread: 0 }])) catch refusal {
-    expect "{refusal}" == "the schedule can't give step 2 to thread 0"
-    return
-  }
-
-  panic("a has finished by then")
-}
-
-// What a run leaves in x, or why the program is refused.
-fn seven_in_parentheses(pairs: Size) -> Text {
-  lines = "shared x = 0;thread a;x = {"(".repeat(pairs)}7{")".repeat(pairs)};end"
-  program = compile_lines(lines) catch error { return "{error}" }
-  "{program.run(:switches([])).values["x"]}"
-}
-
-test seven_in_parentheses {
-  199 => "7"
-  200 => "line 3: this expression is nested too deeply"
-}
-
-test "a Checker that's copied in the middle of a section goes its own way" {
-  (last, highest) = (Thread(999), u64.max_value())
-  var original = Checker<Int>.new(1000)
-  original.begin(last)
-  expect original.read(last, highest, 0) is none and original.write(0, highest, 0) is none
-
-  var copied = copy original
-  original.end(last)
-  expect original.write(last, highest, 0) is none
-
-  violation = copied.write(last, highest, 0) else panic("its section is still open")
-  report = explain(violation, access => Label.of(access))
-  expect report.starts_with("thread 999's section 1 did not act as one step:")
-  expect report.contains("0xffffffffffffffff")
 }
