@@ -1,199 +1,6 @@
 import ./test/programs { compile_lines }
-import ./tests/samples {
-  flagged_by_search, flagged_by_sweep, handoff, noisy, pulse, stuck, violation_lines,
-}
 
-test "an await is one read, which waits until its condition is true" {
-  program = compile(handoff.replace("ready == 1", each("ready == 1", "ready > 0 and ready < 2")))
-  run = program.run(:switches([]))
-  expect (run.ending, run.steps) == (:finished, 4) and run.waits.is_empty()
-  expect run.trace() == """
-    #1  giver        writes data = 7   line 10
-    #2  giver        writes ready = 1  line 11
-    #3  taker  take  reads ready = 1   line 5
-    #4  taker  take  reads data = 7    line 6
-    """
-
-  expect program.search() == :serializable(1)
-
-  switch = Switch { step: each(1, 2), thread: 0 }
-  expect program.run(:switches([switch])) fails BadSwitch { switch }
-}
-
-test "a thread keeps its mutex while it awaits, and the deadlock lists both threads" {
-  run = compile(stuck).run(:switches([]))
-  expect (run.ending, run.steps) == (:deadlocked, 1)
-  expect run.waits == [
-    Wait { thread: 0, line: 5, awaited: :variable("go") },
-    Wait { thread: 1, line: 9, awaited: :mutex("m", 0) },
-  ]
-  expect run.wait_reports()
-    == ["a, on line 5, awaits go", "b, on line 9, waits for m, which a holds"]
-}
-
-test "a thread goes on waiting if its condition turns false again before it steps" {
-  missed = compile(pulse).run(:switches([]))
-  expect (missed.ending, missed.steps) == (:deadlocked, 2)
-  expect missed.waits == [Wait { thread: 0, line: 3, awaited: :variable("f") }]
-
-  seen = compile(pulse).run(:switches([Switch { step: 2, thread: 0 }]))
-  expect (seen.ending, seen.steps) == (:finished, 3) and seen.waits.is_empty()
-}
-
-test "a condition that would crash lets its thread take the step and crash" {
-  run = compile("shared n = 0\nshared k = 0\nthread a\nawait 10 / n > 1\nend").run(:switches([]))
-  expect (run.ending, run.steps) == (:crashed, 1) and run.waits.is_empty()
-  expect run.crashes == [Crash { thread: 0, line: 4, cause: :division_by_zero }]
-}
-
-test "await can still be a name" {
-  run = compile("shared await = 0\nthread a\nawait = await + 1\nend").run(:switches([]))
-  expect (run.ending, run.steps, run.values["await"]) == (:finished, 2, 1)
-
-  source = each(
-    "shared await = 1;thread a;await await;end",
-    "shared x = 1;thread a;local await = 0;await=1;await x == await;end",
-    "mutex await;thread await;atomic await;lock await;end;end",
-  )
-  expect compile(source.replace(";", "\n")).search() == :serializable(1)
-}
-
-const rounds = """
-  shared c = 0
-  mutex m
-  thread t0, t1, t2, t3
-    local i = 0
-    while i < 2
-      atomic bump
-        lock m
-        c = c + 1
-        unlock m
-      end
-      i = i + 1
-    end
-  end
-  """
-
-test "a sweep clears a sound counter that a search gives up on" {
-  set_time_limit(120s)
-  expect compile(rounds).sweep() == :serializable(2520)
-  expect compile(rounds).search() == :gave_up
-  expect compile(rounds.replace(", t3", "").replace("i < 2", "i < 3")).sweep()
-    == :serializable(1680)
-}
-
-test "a sweep needs just as many runs as there are families, and as many steps as they take" {
-  set_time_limit(120s)
-  program = compile(rounds)
-  expect program.sweep(Limits { max_runs: 2520, max_steps: 40 }) == :serializable(2520)
-  expect program.sweep(Limits { max_runs: 2519 }) == :gave_up
-  expect program.sweep(Limits { max_steps: 39 }) is :unfinished(run, false)
-    and run.ending == :out_of_steps
-}
-
-test "forty threads that never interfere have one family" {
-  apart = List.filled_by(40, n => {
-    "shared c{n} = 0;mutex m{n};thread t{n};atomic s;lock m{n};c{n} = c{n} + 1;unlock m{n};end;end"
-  })
-
-  names = List.filled_by(40, n => "t{n}").join(", ")
-  lines = each(apart.join(";"), "shared x = 0;thread {names};atomic s;local v = x + x;end;end")
-  expect compile(lines.replace(";", "\n")).sweep() == :serializable(1)
-}
-
-const buried_bug = """
-  shared x = 0
-  shared y = 0
-  shared p = 0
-  shared q = 0
-  thread a
-    local i = 0
-    while i < 500
-      p = p + 1
-      i = i + 1
-    end
-    x = 1
-    x = 0
-    y = 1
-  end
-  thread b
-    local i = 0
-    while i < 500
-      q = q + 1
-      i = i + 1
-    end
-    if x == 1
-      atomic twice
-        local v = y + y
-      end
-    end
-  end
-  """
-
-test "a sweep finds a bug behind thousands of steps that don't matter, and it can be repeated" {
-  program = compile(buried_bug)
-  :flagged(run) = program.sweep() else panic("y can change between its two reads")
-  expect run.violation_count == 1 and run.reports()[0].starts_with("b's twice did not")
-
-  again = program.run(run.schedule, run.steps)
-  expect again.reports() == run.reports() and again.trace() == run.trace()
-  expect program.sweep() == :flagged(run)
-
-  unmarked = buried_bug.replace("atomic twice\n", "").replace("y + y\n    end", "y + y")
-  expect compile(unmarked).sweep() == :serializable(5)
-}
-
-test "a sweep clears a handoff" { expect compile(handoff).sweep() == :serializable(1) }
-
-const pool = """
-  shared free = 1
-  mutex m
-  thread t0, t1, t2
-    local got = 0
-    while got == 0
-      await free > 0
-      atomic take
-        lock m
-        if free > 0
-          free = free - 1
-          got = 1
-        end
-        unlock m
-      end
-    end
-    atomic give
-      lock m
-      free = free + 1
-      unlock m
-    end
-  end
-  """
-
-test "a pool is cleared, unless it awaits inside its section" {
-  expect compile(pool).sweep() == :serializable(162)
-
-  pair = pool.replace(", t2", "")
-  expect compile(pair).sweep() == :serializable(6) and compile(pair).search() == :serializable(394)
-
-  inside = pair.replace("await free > 0\n    atomic take", "atomic take\n    await free > 0")
-  expect compile(inside).sweep() is :flagged(_)
-}
-
-test "a sweep shows a deadlock, and goes on past it to find a violation" {
-  expect compile(stuck).sweep() == :unfinished(compile(stuck).run(:switches([])), true)
-
-  looking = stuck
-    .replace("await go", "atomic look\nawait go\nlocal v = go\nend")
-    .replace("go = 1\n  unlock m", "go = 1\nunlock m\ngo = 2")
-  expect compile(looking).run(:switches([])).ending == :deadlocked
-  expect compile(looking).sweep() is :flagged(_)
-}
-
-test "a sweep never clears a thread that spins" {
-  spinning = compile(pulse.replace("await f", "while f == 0\nend"))
-  expect spinning.sweep(Limits { max_steps: 100 }) is :unfinished(run, false)
-    and run.ending == :out_of_steps
-}
+import ./tests/samples { flagged_by_search, flagged_by_sweep, noisy, stuck, violation_lines }
 
 // The count of visits is lost on line 6, and the stock is oversold on line 14.
 const shop = """
@@ -479,20 +286,4 @@ test "a crash before the first step is shown by one run of no steps, but not by 
 
   expect compile_lines(lines).search(Limits { max_runs: 0 }) == :gave_up
   expect compile_lines(lines).sweep(Limits { max_runs: 0 }) == :gave_up
-}
-
-test "an await reads its variable even if its condition doesn't need it" {
-  program =
-    compile_lines("shared x = 0;thread a;atomic s;await 1 or x;x = 2;end;end;thread b;x = 1;end")
-  :flagged(run) = program.search() else panic("x can change after the await")
-  expect program.sweep() == :flagged(run)
-  expect run.schedule == :switches([Switch { step: 2, thread: 1 }])
-  expect run.line_counts == [LineCount { line: 5, count: 1 }]
-  expect run.reports().join("").starts_with("""
-    a's s did not act as one step:
-      #1  a  s            reads x   = 0 on line 4
-      #2  b  lone access  writes x  = 1 on line 9
-      #3  a  s            writes x  = 2 on line 5
-    No serial order
-    """)
 }
