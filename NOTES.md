@@ -26,9 +26,9 @@
 12. A text with no thread is refused, so a file that I failed to load is never cleared.
 
 ## Other rules
-- Every cycle of a run passes through a flagged section, but not every section on a cycle is flagged:
-  only the one whose access closed it. If that access closes several, the report has the one through
-  the latest access that conflicts with it. That cycle needn't be the shortest.
+- Every cycle of a run passes through a flagged section, but not every section on a cycle is
+  flagged: only the one whose access closed it. If that access closes several, the report has the
+  one through the latest access that conflicts with it. That cycle needn't be the shortest.
 - A Checker returns every violation, and keeps none of them.
 - Asking a run to keep fewer than 1 violation for each line is the caller's bug. It doesn't compile,
   or panics if the number is only known as the program runs. `KeptPerLine.of(n)` tests one first.
